@@ -1,0 +1,21 @@
+# Notes
+
+## Open questions about the spec
+- **What does a plan look like?** SPEC.md gives no format, so README.md defines one: a text file
+  with a task on each line.
+- **How exact is "exactly the new plan"?** It's taken to mean byte for byte, with the comments, the
+  spacing and the order of the lines.
+- **When is a task pulled earlier?** Only if it started as soon as its links allowed. A task with
+  slack is taken to be where the planners want it.
+- **In what order does a crew member do their tasks?** In the order of their starts, and not of
+  their lines.
+
+## Rules that must always hold
+1. The station gets exactly the new plan, even where the planners broke their own links.
+2. A task that lands where the links predict needs no correction, so one delay costs one
+   correction, however many tasks it moves.
+3. Tasks are added and removed before any time is predicted, so the tasks that this pushes or pulls
+   need no correction either.
+4. Circular links never cause a hang.
+5. A damaged patch, or one made for another plan, is refused. It never gives the station a wrong
+   plan, or costs it the one it has.
