@@ -1,0 +1,201 @@
+// Reads and writes plans. A plan is a text with a task on each line:
+//
+//     NAME START DURATION [after:TASK[+LAG]] [with:TASK[+LAG]] [crew:MEMBER]... [# comment]
+//
+// Nothing is lost by reading: each task keeps the text on both sides of its start, so it can be
+// written again with another start and no other change.
+
+// With 18 digits, a prediction and its correction both fit in an Int.
+const max_time = 999_999_999_999_999_999
+
+pub type Time = Int where -max_time <= it <= max_time
+pub type Length = Int where 0 <= it <= max_time
+
+// The number that a Catalog gave to the name of a task or a crew member.
+pub type Name = Size
+
+pub type LinkKind = after | beside | crew
+pub data Link { kind: LinkKind, target: Name, lag: Length }
+
+pub data Task {
+  name: Name,
+  start: Time,
+  duration: Length,
+  first_link: Size,  // Its links are this range of the Catalog's.
+  end_link: Size,
+  head: [u8],  // The text before the start.
+  tail: [u8],  // The text after it, with any comment lines and blank lines that follow.
+}
+
+// The preamble is all the text before the first task's line.
+pub data Plan { preamble: [u8], tasks: List<Task> }
+
+pub table Mistake | message: Str {
+  bad_name        | "a name can't be empty, or contain + or a comma"
+  bad_start       | "expected a start: a whole number of up to 18 digits, with no leading zero"
+  bad_duration    | "expected a duration: a number of up to 18 digits, with no sign or leading zero"
+  bad_lag         | "expected a lag: a number of up to 18 digits, with no sign or leading zero"
+  bad_link        | "expected after:TASK, with:TASK or crew:MEMBER"
+  repeated_name   | "an earlier task has the same name"
+}
+
+pub data BadLine { number: Int, mistake: Mistake }
+
+// The names and links of every task that has been read. Plans that are read into one Catalog have
+// the same number for the same name, so their tasks can be matched and mixed.
+pub type Catalog { names: Map<[u8], Name>, links: List<Link> }
+
+pub fn Catalog.new() -> Catalog { Catalog { names: Map(), links: [] } }
+
+pub fn Catalog.name_count(self) -> Size { @names.size }
+
+pub fn Catalog.spelling(self, name: Name) -> [u8] { @names.key_at(name) }
+
+pub fn Catalog.links_of(self, task: Task) -> [Link] { @links[task.first_link..task.end_link] }
+
+// Returns, for each name, the position of the task that has it.
+pub fn Catalog.positions(self, tasks: [Task]) -> List<Size?> {
+  var positions = List<Size?>.filled(@name_count(), none)
+  for position, task in tasks { positions[task.name] = position }
+  positions
+}
+
+const byte_order_mark: [u8] = [0xef, 0xbb, 0xbf]
+const blanks = ascii_set(" \t\r")
+const word_ends = ascii_set(" \t\r\n#")
+const name_ends = ascii_set(" \t\r\n#+,")
+
+pub fn Catalog.read_plan(edit self, take text: [u8]) -> Plan fails BadLine {
+  from text
+
+  var at = next_task_line(text, if text.starts_with(byte_order_mark) { 3 } else { 0 })
+  preamble = text[..at]
+  var tasks = List<Task>(), is_taken = List<Bool>()
+  while at < text.size {
+    line = at
+    task = @read_task(text, edit at) catch mistake { fail bad_line(text, line, mistake) }
+    is_taken.grow_to(@name_count(), false)
+    if is_taken[task.name] { fail bad_line(text, line, :repeated_name) }
+    is_taken[task.name] = true
+    tasks.push(task)
+  }
+
+  Plan { preamble, tasks }
+}
+
+fn bad_line(text: [u8], at: Size, mistake: Mistake) -> BadLine {
+  BadLine { number: 1 + text[..at].count(byte => byte == '\n'), mistake }
+}
+
+// Reads the task whose line begins at `at`, and moves on to the next task's line.
+pub fn Catalog.read_task(edit self, take text: [u8], edit at: Size) -> Task fails Mistake {
+  from text
+
+  line = at
+  at = text.skip(at, blanks)
+  name = @read_name(text, edit at)
+  if not is_word_end(text, at) { fail Mistake.bad_name }
+
+  start_begins = text.skip(at, blanks)
+  is_negative = text.get(start_begins) == '-'
+  at = start_begins + Int(is_negative)
+  distance = read_length(text, edit at) else fail Mistake.bad_start
+  if is_negative and distance == 0 { fail Mistake.bad_start }
+  start_ends = at
+
+  at = text.skip(at, blanks)
+  duration = read_length(text, edit at) else fail Mistake.bad_duration
+
+  first_link = @links.size
+  loop {
+    at = text.skip(at, blanks)
+    if is_word_end(text, at) { break }
+    @links.push(@read_link(text, edit at))
+  }
+
+  at = next_task_line(text, next_line(text, at))
+  Task {
+    name,
+    start: if is_negative { -distance } else { distance },
+    duration,
+    first_link,
+    end_link: @links.size,
+    head: text[line..start_begins],
+    tail: text[start_ends..at],
+  }
+}
+
+fn Catalog.read_link(edit self, text: [u8], edit at: Size) -> Link fails Mistake {
+  from text
+
+  kind: LinkKind = if skip_prefix(text, edit at, "after:") {
+    :after
+  } else if skip_prefix(text, edit at, "crew:") {
+    :crew
+  } else if skip_prefix(text, edit at, "with:") {
+    :beside
+  } else {
+    fail Mistake.bad_link
+  }
+
+  target = @read_name(text, edit at)
+  if kind != :crew and skip_prefix(text, edit at, "+") {
+    return Link { kind, target, lag: read_length(text, edit at) else fail Mistake.bad_lag }
+  }
+
+  if not is_word_end(text, at) { fail Mistake.bad_name }
+  Link { kind, target, lag: 0 }
+}
+
+fn Catalog.read_name(edit self, text: [u8], edit at: Size) -> Name fails Mistake {
+  from text
+
+  size = text[at..].find_in_or_end(name_ends)
+  if size == 0 { fail Mistake.bad_name }
+  spelling = text[at..at + size]
+  at += size
+  @names.get_or_insert(spelling, @names.size)
+}
+
+// Reads a whole word as a number. A number has only one spelling, so it's written back as it was.
+fn read_length(text: [u8], edit at: Size) -> Length? {
+  first = at
+  var value: Length = 0
+  while at < text.size and text[at].is_digit() {
+    if value > max_time / 10 { return none }
+    value = value * 10 + (text[at] - '0')
+    at += 1
+  }
+
+  if at == first or not is_word_end(text, at) { return none }
+  if text[first] == '0' and at > first + 1 { return none }
+  value
+}
+
+inline fn skip_prefix(text: [u8], edit at: Size, prefix: [u8]) -> Bool {
+  if not text[at..].starts_with(prefix) { return false }
+  at += prefix.size
+  true
+}
+
+fn is_word_end(text: [u8], at: Size) -> Bool { at == text.size or word_ends.has(text[at]) }
+
+fn next_line(text: [u8], at: Size) -> Size { min(at + text[at..].find_or_end('\n') + 1, text.size) }
+
+// Skips blank lines and comments, starting with the line that begins at `line`.
+fn next_task_line(text: [u8], line: Size) -> Size {
+  var at = line
+  while at < text.size {
+    word = text.skip(at, blanks)
+    if not is_word_end(text, word) { break }
+    at = next_line(text, word)
+  }
+
+  at
+}
+
+pub fn Task.write(self, start: Time, edit out: List<u8>) {
+  out.extend(@head)
+  out.extend_number(start, 10)
+  out.extend(@tail)
+}

@@ -1,0 +1,68 @@
+fn rewritten(text: [u8], delay: Int = 0) -> List<u8> {
+  var catalog = Catalog.new()
+  plan = catalog.read_plan(text)
+  var out = copy plan.preamble
+  for task in plan.tasks { task.write(task.start + delay, edit out) }
+  out
+}
+
+test "a line gives a name, a start, a duration and links" {
+  var catalog = Catalog.new()
+  plan = catalog.read_plan("walk -30 90 after:suit-up+5 with:film crew:ana  # outside\n")
+  [task] = plan.tasks else panic("expected one task")
+  expect catalog.spelling(task.name) == "walk".bytes and task.start == -30 and task.duration == 90
+
+  links = catalog.links_of(task)
+  expect links.map(link => (link.kind, link.lag)) == [(:after, 5), (:beside, 0), (:crew, 0)]
+  expect links.map(link => catalog.spelling(link.target).utf8_lossy()) == ["suit-up", "film", "ana"]
+}
+
+test "two plans in one catalog share their names" {
+  var catalog = Catalog.new()
+  before = catalog.read_plan("a 0 1\nb 1 1\n")
+  revised = catalog.read_plan("c 0 1\nb 1 1\n")
+  expect before.tasks.map(task => catalog.positions(revised.tasks)[task.name]) == [none, 1]
+}
+
+test "a plan is written back byte for byte" {
+  text = each(
+    "",
+    "# only a comment",
+    "\u{feff}# day 1\r\n\r\n  a\t0  5 \r\n# later\r\nb 5 0#note\r\n ",
+    "réveil -999999999999999999 999999999999999999 after:nobody+999999999999999999",
+  )
+  expect rewritten(text) == text.bytes
+}
+
+test "only the start changes when a task is written with another" {
+  expect rewritten("# 7\na7  7 7 after:b+7 # 7\n", 93) == "# 7\na7  100 7 after:b+7 # 7\n".bytes
+}
+
+fn mistake_in(line: Str) -> Mistake? {
+  _ = rewritten("# first\nfirst 0 1\n\n{line}\nlast 0 1\n") catch e {
+    expect e.number == 4
+    return e.mistake
+  }
+
+  none
+}
+
+test mistake_in {
+  "a 0 1"                   => none
+  "a+b 0 1"                 => :bad_name
+  "a 0 1 after:"            => :bad_name
+  "a 0 1 crew:ana,bo"       => :bad_name
+  "a 0 1 crew:ana+5"        => :bad_name
+  "a"                       => :bad_start
+  "a 0830 1"                => :bad_start
+  "a 8:30 1"                => :bad_start
+  "a -0 1"                  => :bad_start
+  "a +1 1"                  => :bad_start
+  "a 1000000000000000000 1" => :bad_start
+  "a 0 # 1"                 => :bad_duration
+  "a 0 -1"                  => :bad_duration
+  "a 0 1 after:b+"          => :bad_lag
+  "a 0 1 after:b+-5"        => :bad_lag
+  "a 0 1 before:b"          => :bad_link
+  "first 5 1"               => :repeated_name
+}
