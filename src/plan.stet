@@ -6,7 +6,7 @@
 // written again with another start and no other change.
 
 // With 18 digits, a prediction and its correction both fit in an Int.
-const max_time = 999_999_999_999_999_999
+pub const max_time = 999_999_999_999_999_999
 
 pub type Time = Int where -max_time <= it <= max_time
 pub type Length = Int where 0 <= it <= max_time
