@@ -1,0 +1,115 @@
+// Turns a plan's links into a graph, and finds the order in which to walk it. A task is known here
+// by its position in the list of tasks.
+import ./forecast { Ready }
+import ./plan { Catalog, Task, Time, max_time }
+
+// One crew member's tasks, in the order that they do them.
+pub type Queue = List<Size>
+
+// Returns a queue for each crew member, with their tasks in the order of the list. Members come in
+// the order of their first mention, since their Names can differ between sender and receiver.
+pub fn crew_queues(catalog: Catalog, tasks: [Task]) -> List<Queue> {
+  var queues = List<Queue>(), queue_of = Map<plan.Name, Size>()
+  for position, task in tasks {
+    for link in catalog.links_of(task) {
+      if link.kind != :crew { continue }
+      member = queue_of.get_or_insert(link.target, queues.size)
+      if member == queues.size { queues.push([]) }
+      if queues[member].last() != position { queues[member].push(position) }
+    }
+  }
+
+  queues
+}
+
+// Sorts a queue by start. Of two tasks that start together the shorter comes first, so that one
+// that takes no time isn't seen to overlap the other.
+pub fn sort_queue(edit queue: [Size], tasks: [Task], starts: [Time]) {
+  if queue.is_sorted_by(task => (starts[task], tasks[task].duration)) { return }
+  queue.sort_by(task => (starts[task], tasks[task].duration))
+}
+
+type Offset = Int where 0 <= it <= 2 * max_time
+
+// A task may start `offset` after its `leader` starts.
+data Edge { leader: Size, offset: Offset }
+
+// A task's edges are `edges[firsts[task]..ends[task]]`. It has room for one for each of its links.
+pub type Graph { edges: List<Edge>, firsts: List<Size>, ends: List<Size> }
+
+// A link to a task that isn't in the list is ignored.
+pub fn Graph.new(catalog: Catalog, tasks: [Task], queues: [Queue]) -> Graph {
+  var firsts = List<Size>(), room: Size = 0
+  for task in tasks {
+    firsts.push(room)
+    room += catalog.links_of(task).size
+  }
+
+  edges = List.filled(room, Edge { leader: 0, offset: 0 })
+  var graph = Graph { edges, firsts, ends: firsts }
+  positions = catalog.positions(tasks)
+  for follower, task in tasks {
+    for link in catalog.links_of(task) {
+      if link.kind == :crew { continue }
+      leader = positions[link.target] else continue
+      offset = if link.kind == :after { tasks[leader].duration + link.lag } else { link.lag }
+      graph.add(follower, Edge { leader, offset })
+    }
+  }
+
+  for queue in queues {
+    for place in 1..queue.size {
+      leader = queue[place - 1]
+      graph.add(queue[place], Edge { leader, offset: tasks[leader].duration })
+    }
+  }
+
+  graph
+}
+
+fn Graph.add(edit self, follower: Size, edge: Edge) {
+  @edges[@ends[follower]] = edge
+  @ends[follower] += 1
+}
+
+fn Graph.edges_of(self, task: Size) -> [Edge] { @edges[@firsts[task]..@ends[task]] }
+
+// The earliest start that all of a task's links allow, or none if it has none to go by.
+pub fn Graph.ready(self, task: Size, starts: [Time]) -> Ready? {
+  edges = @edges_of(task)
+  if edges.is_empty() { return none }
+
+  var latest: Ready = -max_time
+  for edge in edges { latest = max(latest, starts[edge.leader] + edge.offset) }
+  latest
+}
+
+type Step = enter(Size) | leave(Size)
+
+// Returns every task once, each after its leaders. A circle is cut at the link that closes it. The
+// search keeps its own stack, since a chain can be as long as the plan.
+pub fn Graph.dependency_order(self) -> List<Size> {
+  claim terminates
+
+  var order = List<Size>(), steps = List<Step>()
+  var is_entered = List.filled(@firsts.size, false)
+  for root in 0..@firsts.size {
+    steps.push(:enter(root))
+    loop {
+      decreases (is_entered.count(entered => not entered), steps.size)
+
+      match steps.pop() else break {
+        :leave(task) => order.push(task)
+        :enter(task) => if not is_entered[task] {
+          is_entered[task] = true
+          steps.push(:leave(task))
+          for edge in @edges_of(task) {
+            if not is_entered[edge.leader] { steps.push(:enter(edge.leader)) }
+          }
+        }
+      }
+    }
+  }
+
+  order
+}

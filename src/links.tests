@@ -1,0 +1,61 @@
+fn graph_of(text: Str) -> (Graph, List<Time>) {
+  var catalog = Catalog.new()
+  tasks = catalog.read_plan(text).tasks
+  starts = tasks.map(task => task.start)
+  var queues = crew_queues(catalog, tasks)
+  for edit queue in queues { sort_queue(edit queue, tasks, starts) }
+  (Graph.new(catalog, tasks, queues), starts)
+}
+
+// The ready time of a task that's listed before three others.
+fn ready_for(line: Str) -> Int? {
+  (graph, starts) = graph_of("{line}\na 10 5 crew:ana\nb 20 7 crew:bo\nc 90 1 crew:ana\n")
+  graph.ready(0, starts)
+}
+
+test ready_for {
+  "t 50 1"                   => none
+  "t 50 1 after:a"           => 15
+  "t 50 1 after:a+3"         => 18
+  "t 50 1 with:b"            => 20
+  "t 50 1 with:b+3"          => 23
+  "t 50 1 after:b after:a"   => 27
+  "t 50 1 after:c"           => 91
+  "t 50 1 after:nobody"      => none
+  "t 50 1 after:ana"         => none
+  "t 50 1 after:t"           => 51
+  "t 50 1 crew:ana"          => 15
+  "t 50 1 crew:ana crew:ana" => 15
+  "t 50 1 crew:ana crew:bo"  => 27
+  "t 95 1 crew:ana"          => 91
+  "t 10 0 crew:ana"          => none
+  "t 10 9 crew:ana"          => 15
+  "t 50 1 crew:a"            => none
+}
+
+type Few = Int where 0 <= it < 7
+
+// Whether a chain of links leads from one task to another.
+fn leads_to(pairs: [(Few, Few)], first: Int, last: Int) -> Bool {
+  var reached = Set.of([first])
+  for _ in 0..7 {
+    for (follower, leader) in pairs {
+      if reached.has(leader) { reached.add(follower) }
+    }
+  }
+
+  reached.has(last)
+}
+
+test "every task comes once, and after each leader that's not in a circle with it" (
+  pairs: List<(Few, Few)>,
+) {
+  var lines = List.filled_by(7, task => "t{task} 0 1")
+  for (follower, leader) in pairs { lines[follower].add(" after:t{leader}") }
+  order = graph_of(lines.join("\n")).0.dependency_order()
+
+  expect order.sorted() == [0, 1, 2, 3, 4, 5, 6]
+  for (follower, leader) in pairs {
+    expect try order.find(leader) < try order.find(follower) or leads_to(pairs, follower, leader)
+  }
+}
