@@ -1,0 +1,49 @@
+const morning = "# day 1\nwake 0 10\nwash 10 5 after:wake\neat 15 20 after:wash\n"
+
+fn edits_to(revised: Str) -> Edits {
+  var catalog = Catalog.new()
+  before = catalog.read_plan(morning)
+  after = catalog.read_plan(revised)
+  Edits.between(catalog, before, after)
+}
+
+// The text of the draft, with 0 for every start.
+fn drafted(edits: Edits) -> Text? {
+  var catalog = Catalog.new()
+  before = catalog.read_plan(morning)
+  texts = try edits.texts(before)
+  draft = try edits.draft(edit catalog, before.tasks, texts)
+  concat([texts.preamble, draft.tasks.flat_map(task => wording(task))]).utf8_lossy()
+}
+
+test "new starts and a new order of lines aren't edits" {
+  expect edits_to("# day 1\neat -5 20 after:wash\nwake 1000 10\nwash 7 5 after:wake\n") == Edits {}
+}
+
+test "a rewording holds only what changed" {
+  splice = Splice { front: 7, back: 13, middle: "2" }
+  expect edits_to(morning.replace("wash 10 5", "wash 99 25"))
+    == Edits { reworded: [Rewording { task: 1, splice }] }
+}
+
+test "the draft has the kept tasks in their old order, and then the added ones" {
+  edits = edits_to("# day 2\nrun-1 0 9\neat 15 20 after:run-2\nrun-2 9 9\nwake 0 10\n")
+  expect edits.removed == [1]
+  expect edits.added[1] == Splice { front: 4, back: 5, middle: "2" }
+  expect drafted(edits) == "# day 2\nwake 0 10\neat 0 20 after:run-2\nrun-1 0 9\nrun-2 0 9\n"
+}
+
+fn replacing(text: Str) -> Splice { Splice { front: 0, back: 0, middle: text.bytes } }
+
+test "edits that don't fit the plan are refused" {
+  edits = each(
+    Edits { preamble: Splice { front: 5, back: 4, middle: [] } },
+    Edits { removed: [3] },
+    Edits { reworded: [Rewording { task: 3, splice: replacing("a 0 1") }] },
+    Edits { removed: [1], reworded: [Rewording { task: 1, splice: replacing("a 0 1") }] },
+    Edits { added: [replacing("")] },
+    Edits { added: [replacing("no task")] },
+    Edits { added: [replacing("a 0 1\nb 0 1\n")] },
+  )
+  expect drafted(edits) is none
+}
