@@ -1,0 +1,114 @@
+// Works out the new plan's starts from the old plan and the surprises. Sender and receiver take the
+// same walk, so they make the same predictions. A task is known here by its position in the draft.
+import ./forecast { Past, Ready, predict }
+import ./links { Graph, Queue }
+import ./moves { Move }
+import ./plan { Catalog, Task, Time }
+import ./roster { Draft }
+
+// A crew member does their tasks in another order, or has a new one that isn't their last.
+pub data QueueChange { member: Size, moves: List<Move> }
+
+// A task starts `amount` later than predicted.
+pub data Correction { task: Size, amount: Int } where amount != 0
+
+// Both lists are rising, by member and by task.
+pub data Surprises { queues: List<QueueChange> = [], corrections: List<Correction> = [] }
+
+// What both ends know before any surprise.
+type Baseline {
+  pasts: List<Past>,    // Only the kept tasks have one.
+  starts: List<Time>,   // The old starts, and 0 for each added task.
+  queues: List<Queue>,  // The kept tasks in their old order, and then the added ones.
+}
+
+fn Baseline.new(catalog: Catalog, before: [Task], draft: Draft) -> Baseline {
+  old_starts = before.map(task => task.start)
+  var old_queues = links.crew_queues(catalog, before)
+  for edit queue in old_queues { links.sort_queue(edit queue, before, old_starts) }
+  old_graph = Graph.new(catalog, before, old_queues)
+  pasts = draft.origins.map(origin => {
+    Past { start: old_starts[origin], ready: old_graph.ready(origin, old_starts) }
+  })
+
+  var starts = pasts.map(past => past.start)
+  starts.grow_to(draft.tasks.size, 0)
+  var queues = links.crew_queues(catalog, draft.tasks)
+  for edit queue in queues {
+    kept = queue.partition_point(task => task < pasts.size)
+    links.sort_queue(edit queue[..kept], draft.tasks, starts)
+  }
+
+  Baseline { pasts, starts, queues }
+}
+
+// Visits each task once, in dependency order, and gives it the start that `settle` returns for its
+// ready time. Where a circle was cut, the leader hasn't been visited yet and still has its old
+// start, so a circle that nothing disturbed stays where it is.
+fn walk<E>(graph: Graph, edit starts: [Time], settle: fn(Size, Ready?) -> Time fails E) {
+  for task in graph.dependency_order() { starts[task] = settle(task, graph.ready(task, starts)) }
+}
+
+// Returns what the receiver has to be told, to arrive at the `actual` starts of the draft's tasks.
+pub fn Surprises.find(catalog: Catalog, before: [Task], draft: Draft, actual: [Time]) -> Surprises {
+  var baseline = Baseline.new(catalog, before, draft), surprises = Surprises {}
+  var scratch = List<Size>.filled(actual.size, 0)
+  for member, edit queue in baseline.queues {
+    expected = copy queue
+    links.sort_queue(edit queue, draft.tasks, actual)
+    changes = moves.between(expected, queue, edit scratch)
+    if not changes.is_empty() {
+      surprises.queues.push(QueueChange { member, moves: changes })
+    }
+  }
+
+  var readies = List<Ready?>.filled(actual.size, none)
+  graph = Graph.new(catalog, draft.tasks, baseline.queues)
+  walk(graph, edit baseline.starts, (task, ready) => {
+    readies[task] = ready
+    actual[task]
+  })
+
+  surprises.corrections = corrections_for(baseline.pasts, readies, actual)
+  surprises
+}
+
+fn corrections_for(pasts: [Past], readies: [Ready?], actual: [Time]) -> List<Correction> {
+  require readies.size == actual.size
+
+  var corrections = List<Correction>()
+  for task, start in actual {
+    amount = start - predict(pasts.get(task), readies[task])
+    if amount != 0 { corrections.push(Correction { task, amount }) }
+  }
+
+  corrections
+}
+
+type OutOfRange {}
+
+// Returns the start of each of the draft's tasks, or none if the surprises don't fit it.
+pub fn Surprises.starts(self, catalog: Catalog, before: [Task], draft: Draft) -> List<Time>? {
+  var baseline = Baseline.new(catalog, before, draft)
+  for change in @queues {
+    edit queue = try baseline.queues.get(change.member)
+    queue = try moves.apply(queue, change.moves)
+  }
+
+  var amounts = List.filled(draft.tasks.size, 0)
+  for correction in @corrections {
+    if correction.task >= amounts.size { return none }
+    amounts[correction.task] = correction.amount
+  }
+
+  graph = Graph.new(catalog, draft.tasks, baseline.queues)
+  walk(graph, edit baseline.starts, (task, ready) => {
+    start = amounts[task].checked_add(predict(baseline.pasts.get(task), ready))
+      else fail OutOfRange {}
+    Time.of(start) else fail OutOfRange {}
+  }) catch OutOfRange(_) {
+    return none
+  }
+
+  take baseline.starts
+}

@@ -1,0 +1,87 @@
+import ./roster { Edits }
+
+// Lists the surprises in a revision, and checks that they lead to its starts. Lines end with `;`.
+fn surprises_in(old_text: Str, new_text: Str) -> Text {
+  (old_lines, new_lines) = (old_text.replace(";", "\n") + "\n", new_text.replace(";", "\n") + "\n")
+  var catalog = Catalog.new()
+  before = catalog.read_plan(old_lines)
+  after = catalog.read_plan(new_lines)
+  edits = Edits.between(catalog, before, after)
+  texts = edits.texts(before) else panic("the edits fit")
+  draft = edits.draft(edit catalog, before.tasks, texts) else panic("the edits fit")
+  positions = catalog.positions(after.tasks)
+  actual = draft.tasks.filter_map(task => after.tasks[try positions[task.name]].start)
+
+  surprises = Surprises.find(catalog, before.tasks, draft, actual)
+  expect surprises.starts(catalog, before.tasks, draft) == actual
+
+  var words = surprises.queues.map(change => "{change.moves.size} moved")
+  for correction in surprises.corrections {
+    name = catalog.spelling(draft.tasks[correction.task].name)
+    words.push("{name.utf8_lossy()} {correction.amount}")
+  }
+
+  words.join(", ")
+}
+
+// The chain is listed backwards, so the order of the lines is no help.
+fn chain_becomes(revised: Str) -> Text {
+  surprises_in("d 40 5 after:c;c 20 10 after:b;b 10 10 after:a;a 0 10", revised)
+}
+
+test chain_becomes {
+  "d 40 5 after:c;c 20 10 after:b;b 10 10 after:a;a 0 10"                 => ""
+  "d 40 5 after:c;c 25 10 after:b;b 15 10 after:a;a 5 10"                 => "a 5"
+  "d 60 5 after:c;c 50 10 after:b;b 40 10 after:a;a 30 10"                => "a 30"
+  "d 40 5 after:c;c 13 10 after:b;b 3 10 after:a;a -7 10"                 => "a -7"
+  "d 45 5 after:c;c 35 10 after:b;b 25 10 after:a;a 0 25"                 => ""
+  "d 40 5 after:c;c 10 10 after:a;a 0 10"                                 => ""
+  "d 40 5 after:c;c 20 10 after:b;a 0 10"                                 => ""
+  "d 42 5 after:c;c 32 10 after:x;x 20 12 after:b;b 10 10 after:a;a 0 10" => ""
+  "d 40 5 after:c;c 20 10 after:b;b 10 10 after:a;a 5 10"                 => "b -5, a 5"
+}
+
+fn shift_becomes(revised: Str) -> Text {
+  lines = revised.replace(";", " crew:ana;") + " crew:ana"
+  surprises_in("c 20 10 crew:ana;a 0 10 crew:ana;b 10 10 crew:ana;d 30 10 crew:ana", lines)
+}
+
+test shift_becomes {
+  "a 99 10;b 109 10;c 119 10;d 129 10"    => "a 99"
+  "a 0 10;c 10 10;d 20 10"                => ""
+  "a 0 10;x 10 3;b 13 10;c 23 10;d 33 10" => "1 moved"
+  "a 0 10;b 10 10;c 20 10;d 30 10;x 40 3" => ""
+  "a 0 10;c 10 10;d 20 10;b 30 10"        => "1 moved"
+}
+
+fn circle_becomes(revised: Str) -> Text {
+  surprises_in("a 0 10 after:c;b 10 10 after:a;c 20 10 after:b;d 30 1 after:c after:d", revised)
+}
+
+test circle_becomes {
+  "a 0 10 after:c;b 10 10 after:a;c 20 10 after:b;d 30 1 after:c after:d" => ""
+  "a 5 10 after:c;b 15 10 after:a;c 25 10 after:b;d 35 1 after:c after:d" => "b 5, d 1"
+}
+
+test "starts can jump from one end of time to the other" {
+  far = plan.max_time
+  expect surprises_in(
+    "a {far} {far};b -{far} 0 after:a+{far};c {far} 0",
+    "a -{far} 0;b {far} 0 after:a;c -{far} 0",
+  ) == "a {-2 * far}, b {6 * far}, c {-2 * far}"
+}
+
+test "surprises that don't fit the draft are refused" {
+  var catalog = Catalog.new()
+  tasks = catalog.read_plan("a 5 1 crew:ana").tasks
+  surprises = each(
+    Surprises { queues: [QueueChange { member: 1, moves: [] }] },
+    Surprises {
+      queues: [QueueChange { member: 0, moves: [Move { source: 1, target: 0, count: 1 }] }],
+    },
+    Surprises { corrections: [Correction { task: 1, amount: 1 }] },
+    Surprises { corrections: [Correction { task: 0, amount: plan.max_time }] },
+    Surprises { corrections: [Correction { task: 0, amount: Int.max_value() }] },
+  )
+  expect surprises.starts(catalog, tasks, Draft { tasks, origins: [0] }) is none
+}
