@@ -1,18 +1,18 @@
 // Predicts one task's start from what its links did.
 //
 // A task's *ready time* is the earliest start that all its links allow, or none if it has no link
-// to go by. Its *slack* is how long after that it starts, and is negative if a link is broken.
+// to go by. Its *slack* is how long after that it starts.
 
 import ./plan { Time, max_time }
 
-// Another task's start, plus its duration and a lag.
-pub type Ready = Int where -max_time <= it <= 3 * max_time
+// Another task's start, plus its duration and a lag, less any overlap that's allowed.
+pub type Ready = Int where -5 * max_time <= it <= 3 * max_time
 
 // A prediction may lie outside the times that a plan can hold. It's then simply wrong.
 pub type Prediction = Int where -5 * max_time <= it <= 5 * max_time
 
-// Where a task stood in the old plan.
-pub data Past { start: Time, ready: Ready? }
+// Where a task stood in the old plan. A link that it broke counts as one that it just met.
+pub data Past { start: Time, ready: Time? } where if ready is some(time) { time <= start }
 
 // `past` is none for a task that has just been added.
 pub fn predict(past: Past?, ready: Ready?) -> Prediction {
@@ -20,26 +20,21 @@ pub fn predict(past: Past?, ready: Ready?) -> Prediction {
 
   was = past else return ready else 0
   earliest = ready else return was.start
-  was_ready = was.ready else return max(was.start, earliest)
 
-  // Slack absorbs a push, and a task that has some isn't pulled. Any other task moves with its
-  // links, and keeps the overlap that the planners have already accepted.
-  slack = was.start - was_ready
-  if slack > 0 { max(was.start, earliest) } else { earliest + slack }
+  // Slack absorbs a push, and a task that has some isn't pulled.
+  if was.ready == was.start { earliest } else { max(was.start, earliest) }
 }
 
-// A task whose links didn't move is predicted to stay, even if they're broken.
+// A task whose links didn't move is predicted to stay.
 pub proof fn undisturbed_task_stays(past: Past) { claim predict(past, past.ready) == past.start }
 
-// A prediction never breaks a link of a task that kept all of them, or of a new task.
-pub proof fn no_link_is_newly_broken(past: Past?, ready: Ready) {
-  require if past is some(was) and was.ready is some(was_ready) { was_ready <= was.start }
-
-  claim predict(past, ready) >= ready
-}
+// A prediction is never earlier than the task's links allow.
+pub proof fn links_are_kept(past: Past?, ready: Ready) { claim predict(past, ready) >= ready }
 
 // A task never moves against its links, or further than they did.
-pub proof fn moves_no_further_than_its_links(start: Time, was_ready: Ready, ready: Ready) {
+pub proof fn moves_no_further_than_its_links(start: Time, was_ready: Time, ready: Ready) {
+  require was_ready <= start
+
   claim min(ready - was_ready, 0)
     <= predict(Past { start, ready: was_ready }, ready) - start
     <= max(ready - was_ready, 0)

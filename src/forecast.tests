@@ -1,5 +1,5 @@
 // Predicts a task that started at 100.
-fn moved(was_ready: Ready?, ready: Ready?) -> Int {
+fn moved(was_ready: Time?, ready: Ready?) -> Int {
   predict(Past { start: 100, ready: was_ready }, ready)
 }
 
@@ -9,8 +9,6 @@ test moved {
   80, 95    => 100  // The slack absorbs the push,
   80, 110   => 110  // or a part of it.
   80, 50    => 100  // A task with slack isn't pulled.
-  120, 120  => 100  // A broken link stays broken,
-  120, 125  => 105  // by the same amount.
   none, 130 => 130  // A first link pushes,
   none, 70  => 100  // but doesn't pull.
   100, none => 100  // The last link is gone.

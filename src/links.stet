@@ -1,7 +1,7 @@
 // Turns a plan's links into a graph, and finds the order in which to walk it. A task is known here
 // by its position in the list of tasks.
 import ./forecast { Ready }
-import ./plan { Catalog, Task, Time, max_time }
+import ./plan { Catalog, Name, Task, Time, max_time }
 
 // One crew member's tasks, in the order that they do them.
 pub type Queue = List<Size>
@@ -9,7 +9,7 @@ pub type Queue = List<Size>
 // Returns a queue for each crew member, with their tasks in the order of the list. Members come in
 // the order of their first mention, since their Names can differ between sender and receiver.
 pub fn crew_queues(catalog: Catalog, tasks: [Task]) -> List<Queue> {
-  var queues = List<Queue>(), queue_of = Map<plan.Name, Size>()
+  var queues = List<Queue>(), queue_of = Map<Name, Size>()
   for position, task in tasks {
     for link in catalog.links_of(task) {
       if link.kind != :crew { continue }
@@ -29,7 +29,7 @@ pub fn sort_queue(edit queue: [Size], tasks: [Task], starts: [Time]) {
   queue.sort_by(task => (starts[task], tasks[task].duration))
 }
 
-type Offset = Int where 0 <= it <= 2 * max_time
+type Offset = Int where -4 * max_time <= it <= 2 * max_time
 
 // A task may start `offset` after its `leader` starts.
 data Edge { leader: Size, offset: Offset }
@@ -37,7 +37,7 @@ data Edge { leader: Size, offset: Offset }
 // A task's edges are `edges[firsts[task]..ends[task]]`. It has room for one for each of its links.
 pub type Graph { edges: List<Edge>, firsts: List<Size>, ends: List<Size> }
 
-// A link to a task that isn't in the list is ignored.
+// A link from a task to itself, or to one that isn't in the list, is ignored.
 pub fn Graph.new(catalog: Catalog, tasks: [Task], queues: [Queue]) -> Graph {
   var firsts = List<Size>(), room: Size = 0
   for task in tasks {
@@ -52,6 +52,7 @@ pub fn Graph.new(catalog: Catalog, tasks: [Task], queues: [Queue]) -> Graph {
     for link in catalog.links_of(task) {
       if link.kind == :crew { continue }
       leader = positions[link.target] else continue
+      if leader == follower { continue }
       offset = if link.kind == :after { tasks[leader].duration + link.lag } else { link.lag }
       graph.add(follower, Edge { leader, offset })
     }
@@ -79,9 +80,40 @@ pub fn Graph.ready(self, task: Size, starts: [Time]) -> Ready? {
   edges = @edges_of(task)
   if edges.is_empty() { return none }
 
-  var latest: Ready = -max_time
+  var latest: Ready = -5 * max_time
   for edge in edges { latest = max(latest, starts[edge.leader] + edge.offset) }
   latest
+}
+
+// How much too early a follower starts, by the names of each leader and follower whose link is
+// broken.
+pub type Overlaps = Map<(Name, Name), Int>
+
+pub fn Graph.overlaps(self, tasks: [Task], starts: [Time]) -> Overlaps {
+  var overlaps: Overlaps = Map()
+  for follower, start in starts {
+    for edge in @edges_of(follower) {
+      overlap = starts[edge.leader] + edge.offset - start
+      if overlap <= 0 { continue }
+      edit largest = overlaps.get_or_insert((tasks[edge.leader].name, tasks[follower].name), 0)
+      largest = max(largest, overlap)
+    }
+  }
+
+  overlaps
+}
+
+// Loosens each broken link by the overlap that the planners have already accepted. It then pushes
+// and pulls like any other, and doesn't hide the follower's other links.
+pub fn Graph.allow(edit self, overlaps: Overlaps, tasks: [Task]) {
+  if overlaps.is_empty() { return }
+  for follower, task in tasks {
+    for edit edge in @edges[@firsts[follower]..@ends[follower]] {
+      if overlaps.get((tasks[edge.leader].name, task.name)) is some(overlap) {
+        edge.offset -= overlap
+      }
+    }
+  }
 }
 
 type Step = enter(Size) | leave(Size)

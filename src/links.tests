@@ -23,7 +23,7 @@ test ready_for {
   "t 50 1 after:c"           => 91
   "t 50 1 after:nobody"      => none
   "t 50 1 after:ana"         => none
-  "t 50 1 after:t"           => 51
+  "t 50 1 after:t"           => none
   "t 50 1 crew:ana"          => 15
   "t 50 1 crew:ana crew:ana" => 15
   "t 50 1 crew:ana crew:bo"  => 27

@@ -1,7 +1,7 @@
 // Works out the new plan's starts from the old plan and the surprises. Sender and receiver take the
 // same walk, so they make the same predictions. A task is known here by its position in the draft.
 import ./forecast { Past, Ready, predict }
-import ./links { Graph, Queue }
+import ./links { Graph, Overlaps, Queue }
 import ./moves { Move }
 import ./plan { Catalog, Task, Time }
 import ./roster { Draft }
@@ -20,6 +20,7 @@ type Baseline {
   pasts: List<Past>,    // Only the kept tasks have one.
   starts: List<Time>,   // The old starts, and 0 for each added task.
   queues: List<Queue>,  // The kept tasks in their old order, and then the added ones.
+  overlaps: Overlaps,
 }
 
 fn Baseline.new(catalog: Catalog, before: [Task], draft: Draft) -> Baseline {
@@ -28,7 +29,8 @@ fn Baseline.new(catalog: Catalog, before: [Task], draft: Draft) -> Baseline {
   for edit queue in old_queues { links.sort_queue(edit queue, before, old_starts) }
   old_graph = Graph.new(catalog, before, old_queues)
   pasts = draft.origins.map(origin => {
-    Past { start: old_starts[origin], ready: old_graph.ready(origin, old_starts) }
+    start = old_starts[origin]
+    Past { start, ready: old_graph.ready(origin, old_starts).map(ready => Time(min(ready, start))) }
   })
 
   var starts = pasts.map(past => past.start)
@@ -39,7 +41,14 @@ fn Baseline.new(catalog: Catalog, before: [Task], draft: Draft) -> Baseline {
     links.sort_queue(edit queue[..kept], draft.tasks, starts)
   }
 
-  Baseline { pasts, starts, queues }
+  Baseline { pasts, starts, queues, overlaps: old_graph.overlaps(before, old_starts) }
+}
+
+// The new plan's graph, once the queues are in their new order.
+fn Baseline.graph(self, catalog: Catalog, draft: Draft) -> Graph {
+  var graph = Graph.new(catalog, draft.tasks, @queues)
+  graph.allow(@overlaps, draft.tasks)
+  graph
 }
 
 // Visits each task once, in dependency order, and gives it the start that `settle` returns for its
@@ -63,7 +72,7 @@ pub fn Surprises.find(catalog: Catalog, before: [Task], draft: Draft, actual: [T
   }
 
   var readies = List<Ready?>.filled(actual.size, none)
-  graph = Graph.new(catalog, draft.tasks, baseline.queues)
+  graph = baseline.graph(catalog, draft)
   walk(graph, edit baseline.starts, (task, ready) => {
     readies[task] = ready
     actual[task]
@@ -101,7 +110,7 @@ pub fn Surprises.starts(self, catalog: Catalog, before: [Task], draft: Draft) ->
     amounts[correction.task] = correction.amount
   }
 
-  graph = Graph.new(catalog, draft.tasks, baseline.queues)
+  graph = baseline.graph(catalog, draft)
   walk(graph, edit baseline.starts, (task, ready) => {
     start = amounts[task].checked_add(predict(baseline.pasts.get(task), ready))
       else fail OutOfRange {}

@@ -54,13 +54,29 @@ test shift_becomes {
   "a 0 10;c 10 10;d 20 10;b 30 10"        => "1 moved"
 }
 
+// Task c starts 3 too early for a, and just on time for b.
+fn overlap_becomes(a: Int, b: Int, c: Int) -> Text {
+  surprises_in(
+    "a 0 13;b 0 10;c 10 5 after:a with:a+11 after:b",
+    "a {a} 13;b {b} 10;c {c} 5 after:a with:a+11 after:b",
+  )
+}
+
+test overlap_becomes {
+  0, 0, 10  => ""
+  5, 0, 15  => "a 5"
+  0, 5, 15  => "b 5"
+  -5, -5, 5 => "a -5, b -5"
+  0, 0, 13  => "c 3"
+}
+
 fn circle_becomes(revised: Str) -> Text {
   surprises_in("a 0 10 after:c;b 10 10 after:a;c 20 10 after:b;d 30 1 after:c after:d", revised)
 }
 
 test circle_becomes {
   "a 0 10 after:c;b 10 10 after:a;c 20 10 after:b;d 30 1 after:c after:d" => ""
-  "a 5 10 after:c;b 15 10 after:a;c 25 10 after:b;d 35 1 after:c after:d" => "b 5, d 1"
+  "a 5 10 after:c;b 15 10 after:a;c 25 10 after:b;d 35 1 after:c after:d" => "b 5"
 }
 
 test "starts can jump from one end of time to the other" {
