@@ -9,7 +9,7 @@ import leb128
 import cursor/bits
 
 // The bits ended too soon, or hold something that's never written.
-pub type Malformed {}
+pub data Malformed {}
 
 pub type Writer { stream: bits.Writer }
 

@@ -1,0 +1,186 @@
+// A patch's contents, and its bytes. Numbers are in the codes of codes.stet.
+//
+//     8 bits       the format, 0xc5
+//     32 bits      the old plan's check
+//     32 bits      the new plan's check
+//     preamble     a bit, and a splice if it's 1
+//     removed      a list of: task
+//     reworded     a list of: task, splice
+//     added        a list of: splice
+//     queues       a list of: member, moves
+//     corrections  a list of: task, signed amount, which is 0 to repeat the one before
+//     lines        moves
+//
+// A list begins with its size. Its tasks, members or targets are rising, so each is written as the
+// number that were skipped to reach it. A splice is: front, back, bytes. Moves are a list of:
+// target, signed distance to the source, count - 1. Zeros fill the last byte.
+import ./codes { Malformed, Reader, Writer }
+import ./moves { Move }
+import ./roster { Edits, Rewording, Splice }
+import ./timing { Correction, QueueChange, Surprises }
+
+const format: u8 = 0xc5
+
+pub data Patch {
+  old_check: u32,
+  new_check: u32,
+  edits: Edits,
+  surprises: Surprises,
+  lines: List<Move>,  // These take the draft's tasks to the order of the new plan's lines.
+}
+
+pub fn is_patch(input: [u8]) -> Bool { input.first() == format }
+
+pub fn Patch.encode(self) -> List<u8> {
+  var out = Writer.new()
+  out.field(format, 8)
+  out.field(@old_check, 32)
+  out.field(@new_check, 32)
+  write_edits(edit out, @edits)
+  write_surprises(edit out, @surprises)
+  write_moves(edit out, @lines)
+  out.finish()
+}
+
+pub fn decode(bytes: [u8]) -> Patch fails Malformed {
+  claim never panics
+  claim terminates
+
+  var input = Reader.new(bytes)
+  if input.field(8) != format { fail Malformed {} }
+  patch = Patch {
+    old_check: u32(input.field(32)),
+    new_check: u32(input.field(32)),
+    edits: read_edits(edit input),
+    surprises: read_surprises(edit input),
+    lines: read_moves(edit input),
+  }
+
+  input.finish()
+  patch
+}
+
+fn write_edits(edit out: Writer, edits: Edits) {
+  out.field(u64(Int(edits.preamble is not none)), 1)
+  if edits.preamble is some(splice) { write_splice(edit out, splice) }
+
+  var next: Size = 0
+  out.size(edits.removed.size)
+  for task in edits.removed { write_rising(edit out, task, edit next) }
+
+  next = 0
+  out.size(edits.reworded.size)
+  for change in edits.reworded {
+    write_rising(edit out, change.task, edit next)
+    write_splice(edit out, change.splice)
+  }
+
+  out.size(edits.added.size)
+  for splice in edits.added { write_splice(edit out, splice) }
+}
+
+// Here and below, every item takes at least a bit, so a false size soon runs out of input.
+fn read_edits(edit input: Reader) -> Edits {
+  var edits = Edits {}
+  if input.field(1) == 1 { edits.preamble = read_splice(edit input) }
+
+  var next: Size = 0
+  for _ in 0..input.size() { edits.removed.push(read_rising(edit input, edit next)) }
+
+  next = 0
+  for _ in 0..input.size() {
+    task = read_rising(edit input, edit next)
+    edits.reworded.push(Rewording { task, splice: read_splice(edit input) })
+  }
+
+  for _ in 0..input.size() { edits.added.push(read_splice(edit input)) }
+  edits
+}
+
+fn write_surprises(edit out: Writer, surprises: Surprises) {
+  var next: Size = 0
+  out.size(surprises.queues.size)
+  for change in surprises.queues {
+    write_rising(edit out, change.member, edit next)
+    write_moves(edit out, change.moves)
+  }
+
+  next = 0
+  var previous = 0
+  out.size(surprises.corrections.size)
+  for correction in surprises.corrections {
+    write_rising(edit out, correction.task, edit next)
+    out.signed(if correction.amount == previous { 0 } else { correction.amount })
+    previous = correction.amount
+  }
+}
+
+fn read_surprises(edit input: Reader) -> Surprises {
+  var surprises = Surprises {}, next: Size = 0
+  for _ in 0..input.size() {
+    member = read_rising(edit input, edit next)
+    surprises.queues.push(QueueChange { member, moves: read_moves(edit input) })
+  }
+
+  next = 0
+  var amount = 0
+  for _ in 0..input.size() {
+    task = read_rising(edit input, edit next)
+    written = input.signed()
+    if written != 0 { amount = written }
+    if amount == 0 { fail Malformed {} }
+    surprises.corrections.push(Correction { task, amount })
+  }
+
+  surprises
+}
+
+fn write_moves(edit out: Writer, list: [Move]) {
+  var next: Size = 0
+  out.size(list.size)
+  for move in list {
+    out.size(move.target - next)
+    out.signed(move.source - move.target)
+    out.size(move.count - 1)
+    next = move.target + move.count
+  }
+}
+
+fn read_moves(edit input: Reader) -> List<Move> {
+  var list = List<Move>(), next: Size = 0
+  for _ in 0..input.size() {
+    target = offset(next, input.size())
+    source = offset(target, input.signed())
+    count = offset(1, input.size())
+    list.push(Move { source, target, count })
+    next = offset(target, count)
+  }
+
+  list
+}
+
+fn write_splice(edit out: Writer, splice: Splice) {
+  out.size(splice.front)
+  out.size(splice.back)
+  out.bytes(splice.middle)
+}
+
+fn read_splice(edit input: Reader) -> Splice {
+  Splice { front: input.size(), back: input.size(), middle: input.bytes() }
+}
+
+// `next` is the lowest that the position can be.
+fn write_rising(edit out: Writer, position: Size, edit next: Size) {
+  out.size(position - next)
+  next = position + 1
+}
+
+fn read_rising(edit input: Reader, edit next: Size) -> Size {
+  position = offset(next, input.size())
+  next = offset(position, 1)
+  position
+}
+
+fn offset(position: Size, distance: Int) -> Size {
+  Size.of(i128(position) + distance) else fail Malformed {}
+}
