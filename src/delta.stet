@@ -1,0 +1,83 @@
+// Makes a patch from two plans, and applies it to the first.
+import xxh
+import ./moves
+import ./patch { Patch }
+import ./plan { BadLine, Catalog }
+import ./roster { Edits }
+import ./timing { Surprises }
+
+pub type BadPlan = old_plan(BadLine) | new_plan(BadLine)
+
+pub table Refusal | message: Str {
+  not_a_patch     | "this isn't a patch"
+  wrong_plan      | "the patch was made for another plan, or is damaged"
+  damaged         | "the patch is damaged"
+}
+
+// Returns the patch that turns the first plan into the second.
+pub fn diff(old_text: [u8], new_text: [u8]) -> List<u8> fails BadPlan {
+  claim if succeeds { rebuilds(old_text, result, new_text) }
+
+  bytes = compare(old_text, new_text).encode()
+  if not rebuilds(old_text, bytes, new_text) { panic("a patch didn't rebuild its own plan") }
+  bytes
+}
+
+// The sender tries each patch itself, since a bad one is cheaper to find before it's sent.
+fn rebuilds(old_text: [u8], bytes: [u8], new_text: [u8]) -> Bool {
+  rebuilt = apply(old_text, bytes) catch _ { return false }
+  rebuilt == new_text
+}
+
+fn compare(old_text: [u8], new_text: [u8]) -> Patch fails BadPlan {
+  var catalog = Catalog.new()
+  before = catalog.read_plan(old_text) catch line { fail BadPlan.old_plan(line) }
+  after = catalog.read_plan(new_text) catch line { fail BadPlan.new_plan(line) }
+
+  edits = Edits.between(catalog, before, after)
+  texts = edits.texts(before) else panic("edits fit the plan that they came from")
+  draft = edits.draft(edit catalog, before.tasks, texts) else {
+    panic("edits fit the plan that they came from")
+  }
+
+  positions = catalog.positions(draft.tasks)
+  order = after.tasks.map(task => positions[task.name] else panic("the draft has every new task"))
+  var starts = List<plan.Time>.filled(order.size, 0), scratch = in_order(order.size)
+  for line, task in order { starts[task] = after.tasks[line].start }
+
+  old_hash = xxh.xxh64(old_text)
+  Patch {
+    old_check: u32.wrap(old_hash),
+    new_check: new_check(old_hash, new_text),
+    edits,
+    surprises: Surprises.find(catalog, before.tasks, draft, starts),
+    lines: moves.between(in_order(order.size), order, edit scratch),
+  }
+}
+
+// Returns the new plan.
+pub fn apply(old_text: [u8], bytes: [u8]) -> List<u8> fails Refusal {
+  if not patch.is_patch(bytes) { fail Refusal.not_a_patch }
+  changes = patch.decode(bytes) catch _ { fail Refusal.damaged }
+  old_hash = xxh.xxh64(old_text)
+  if u32.wrap(old_hash) != changes.old_check { fail Refusal.wrong_plan }
+
+  // No patch is ever made for a plan that can't be read.
+  var catalog = Catalog.new()
+  before = catalog.read_plan(old_text) catch _ { fail Refusal.wrong_plan }
+  texts = changes.edits.texts(before) else fail Refusal.damaged
+  draft = changes.edits.draft(edit catalog, before.tasks, texts) else fail Refusal.damaged
+  starts = changes.surprises.starts(catalog, before.tasks, draft) else fail Refusal.damaged
+  order = moves.apply(in_order(starts.size), changes.lines) else fail Refusal.damaged
+
+  var new_text = copy texts.preamble
+  new_text.reserve(old_text.size)
+  for task in order { draft.tasks[task].write(starts[task], edit new_text) }
+  if new_check(old_hash, new_text) != changes.new_check { fail Refusal.damaged }
+  new_text
+}
+
+fn in_order(size: Size) -> List<Size> { List.filled_by(size, task => task) }
+
+// The old plan's whole hash is the seed, so a wrong old plan has to get past both checks.
+fn new_check(old_hash: u64, new_text: [u8]) -> u32 { u32.wrap(xxh.xxh64(new_text, old_hash)) }

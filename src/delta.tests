@@ -1,0 +1,91 @@
+// Plans made of these have repeated, circular, broken and dangling links, and ties.
+type Few = Int where 0 <= it < 6
+type Word = after(Few, Few) | beside(Few) | crew(Bool)
+type Start = near(Few) | anywhere(plan.Time)
+
+table Ending | text: Str {
+  plain      | "\n"
+  windows    | "\r\n"
+  comment    | " # é\n\n# more\n"
+}
+
+data Line { name: Few, start: Start, duration: plan.Length, words: List<Word>, ending: Ending }
+data Sketch { has_title: Bool, lines: List<Line>, is_cut_short: Bool }
+
+fn Sketch.text(self) -> Text {
+  var text = if @has_title { "# title\n" } else { "" }, names = Set<Int>()
+  for line in @lines {
+    if names.has(line.name) { continue }
+    names.add(line.name)
+    start: Int = match line.start {
+      :near(time) => time
+      :anywhere(time) => time
+    }
+
+    text.add("t{line.name} {start} {line.duration}")
+    for word in line.words {
+      text.add(match word {
+        :after(name, lag) => " after:t{name}+{lag}"
+        :beside(name) => " with:t{name}"
+        :crew(member) => " crew:{member}"
+      })
+    }
+
+    text.add(line.ending.text)
+  }
+
+  if @is_cut_short { text.trim_end() } else { text }
+}
+
+test "any plan can be turned into any other" (before: Sketch, after: Sketch) {
+  (old_text, new_text) = (before.text(), after.text())
+  expect apply(old_text, diff(old_text, new_text)) == new_text.bytes
+}
+
+test "the starts can change in any way at all" (before: Sketch, starts: List<Start>) {
+  var after = copy before
+  for at, edit line in after.lines { line.start = starts.get(at) else line.start }
+  (old_text, new_text) = (before.text(), after.text())
+  expect apply(old_text, diff(old_text, new_text)) == new_text.bytes
+}
+
+test "a plan that hasn't changed needs nothing, however tangled its links" (sketch: Sketch) {
+  changes = compare(sketch.text(), sketch.text())
+  expect changes.edits == Edits {} and changes.surprises == Surprises {}
+  expect changes.encode().size == 10
+}
+
+const monday = "# Monday\na 0 10 crew:ana\nb 10 5 after:a\nc 15 5 crew:ana\nd 20 5 with:c+5\n"
+const tuesday = "# Tuesday\nd 9 6 with:c+5\nx 3 1 crew:ana\nc 4 5 crew:ana\na 9 10 crew:ana\n"
+
+test "a patch with any one bit flipped never gives a wrong plan" {
+  bytes = diff(monday, tuesday)
+  for bit in 0..8 * bytes.size {
+    var flipped = copy bytes
+    flipped[bit / 8] ^= u8(1) << (bit % 8)
+    rebuilt = apply(monday, flipped) catch _ { continue }
+    expect rebuilt == tuesday.bytes
+  }
+}
+
+test "a patch is refused for any plan but its own" {
+  bytes = diff(monday, tuesday)
+  expect apply(monday, bytes) == tuesday.bytes
+  expect apply(
+    each(tuesday, "", "no plan", monday.replace("b 10", "b 11")),
+    bytes,
+  ) fails :wrong_plan
+}
+
+test "a refusal says what's wrong with the patch" {
+  changes = compare(monday, tuesday)
+  expect apply(monday, "") fails :not_a_patch
+  expect apply(monday, tuesday) fails :not_a_patch
+  expect apply(monday, changes.encode()[..12]) fails :damaged
+  expect apply(monday, Patch { ..changes, lines: [] }.encode()) fails :damaged
+}
+
+test "a mistake is traced to its plan" {
+  expect diff("a 0", monday) fails :old_plan(BadLine { number: 1, mistake: :bad_duration })
+  expect diff(monday, "\na") fails :new_plan(BadLine { number: 2, mistake: :bad_start })
+}
