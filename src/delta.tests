@@ -1,3 +1,6 @@
+import random
+import ./planner { Job, plan_text, random_jobs, schedule }
+
 // Plans made of these have repeated, circular, broken and dangling links, and ties.
 type Few = Int where 0 <= it < 6
 type Word = after(Few, Few) | beside(Few) | crew(Bool)
@@ -88,4 +91,59 @@ test "a refusal says what's wrong with the patch" {
 test "a mistake is traced to its plan" {
   expect diff("a 0", monday) fails :old_plan(BadLine { number: 1, mistake: :bad_duration })
   expect diff(monday, "\na") fails :new_plan(BadLine { number: 2, mistake: :bad_start })
+}
+
+// Checks that the patch works, and returns how many corrections it has.
+fn correction_count(before: [Job], after: [Job]) -> Int {
+  (old_text, new_text) = (plan_text(before), plan_text(after))
+  bytes = diff(old_text, new_text)
+  expect apply(old_text, bytes) == new_text.bytes
+  patch.decode(bytes).surprises.corrections.size
+}
+
+test "a delay is the only correction, whatever it pushes" (seed: u32) {
+  var rng = random.new(seed), jobs = random_jobs(edit rng, 30)
+  for edit job in jobs {
+    if rng.chance(0.2) { job.not_before = rng.below(600) }
+  }
+
+  var delayed = copy jobs
+  late = rng.below(jobs.size)
+  delayed[late].not_before = schedule(jobs)[late] + 1 + rng.below(200)
+  expect correction_count(jobs, delayed) == 1
+}
+
+type Change = resize | remove | link | reassign | insert
+
+test "what other edits push or pull needs no correction" (seed: u32, changes: List<Change>) {
+  var rng = random.new(seed)
+  jobs = random_jobs(edit rng, 30)
+  var edited = copy jobs
+  for change in changes.first_items(8) {
+    at = 1 + rng.below(edited.size - 1)
+    match change {
+      :resize => edited[at].duration = 1 + rng.below(120)
+      :remove => edited.remove(at)
+      :link => edited[at].follows.push((edited[rng.below(at)].id, 0))
+      :reassign => edited[at].crew = [rng.below(5)]
+      :insert => {
+        // A job that only waits for its crew, and that nothing else waits for, can go anywhere.
+        job = Job { id: 100 + at, duration: 5, follows: [(0, 0)], crew: [rng.below(4)] }
+        edited.retain(other => other.id != job.id)
+        edited.insert(1 + rng.below(edited.size), job)
+      }
+    }
+  }
+
+  expect correction_count(jobs, edited) == 0
+  expect correction_count(edited, jobs) == 0
+}
+
+test "a delay that moves hundreds of tasks takes at most 14 bytes" {
+  var rng = random.new(1)
+  jobs = random_jobs(edit rng, 400)
+  var delayed = copy jobs
+  delayed[0].not_before = 45
+  expect schedule(delayed) == schedule(jobs).map(start => start + 45)
+  expect diff(plan_text(jobs), plan_text(delayed)).size <= 14
 }
