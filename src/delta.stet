@@ -1,6 +1,6 @@
 // Makes a patch from two plans, and applies it to the first.
 import xxh
-import ./moves
+import ./lines { Order }
 import ./patch { Patch }
 import ./plan { BadLine, Catalog }
 import ./roster { Edits }
@@ -42,7 +42,7 @@ fn compare(old_text: [u8], new_text: [u8]) -> Patch fails BadPlan {
 
   positions = catalog.positions(draft.tasks)
   order = after.tasks.map(task => positions[task.name] else panic("the draft has every new task"))
-  var starts = List<plan.Time>.filled(order.size, 0), scratch = in_order(order.size)
+  var starts = List<plan.Time>.filled(order.size, 0)
   for line, task in order { starts[task] = after.tasks[line].start }
 
   old_hash = xxh.xxh64(old_text)
@@ -51,7 +51,7 @@ fn compare(old_text: [u8], new_text: [u8]) -> Patch fails BadPlan {
     new_check: new_check(old_hash, new_text),
     edits,
     surprises: Surprises.find(catalog, before.tasks, draft, starts),
-    lines: moves.between(in_order(order.size), order, edit scratch),
+    lines: Order.find(catalog, draft.tasks, starts, order),
   }
 }
 
@@ -68,7 +68,7 @@ pub fn apply(old_text: [u8], bytes: [u8]) -> List<u8> fails Refusal {
   texts = changes.edits.texts(before) else fail Refusal.damaged
   draft = changes.edits.draft(edit catalog, before.tasks, texts) else fail Refusal.damaged
   starts = changes.surprises.starts(catalog, before.tasks, draft) else fail Refusal.damaged
-  order = moves.apply(in_order(starts.size), changes.lines) else fail Refusal.damaged
+  order = changes.lines.arrange(catalog, draft.tasks, starts) else fail Refusal.damaged
 
   var new_text = copy texts.preamble
   new_text.reserve(old_text.size)
@@ -76,8 +76,6 @@ pub fn apply(old_text: [u8], bytes: [u8]) -> List<u8> fails Refusal {
   if new_check(old_hash, new_text) != changes.new_check { fail Refusal.damaged }
   new_text
 }
-
-fn in_order(size: Size) -> List<Size> { List.filled_by(size, task => task) }
 
 // The old plan's whole hash is the seed, so a wrong old plan has to get past both checks.
 fn new_check(old_hash: u64, new_text: [u8]) -> u32 { u32.wrap(xxh.xxh64(new_text, old_hash)) }

@@ -85,7 +85,7 @@ test "a refusal says what's wrong with the patch" {
   expect apply(monday, "") fails :not_a_patch
   expect apply(monday, tuesday) fails :not_a_patch
   expect apply(monday, changes.encode()[..12]) fails :damaged
-  expect apply(monday, Patch { ..changes, lines: [] }.encode()) fails :damaged
+  expect apply(monday, Patch { ..changes, lines: Order {} }.encode()) fails :damaged
 }
 
 test "a mistake is traced to its plan" {
@@ -146,4 +146,20 @@ test "a delay that moves hundreds of tasks takes at most 14 bytes" {
   delayed[0].not_before = 45
   expect schedule(delayed) == schedule(jobs).map(start => start + 45)
   expect diff(plan_text(jobs), plan_text(delayed)).size <= 14
+}
+
+fn listed_by_start(jobs: [Job]) -> Text {
+  starts = schedule(jobs)
+  rows = List.filled_by(jobs.size, at => (starts[at], planner.line(jobs[at], starts[at])))
+  rows.sorted().map(row => row.1).join("")
+}
+
+test "in a plan that's listed by start, the lines that a delay shuffles cost nothing" (seed: u32) {
+  var rng = random.new(seed)
+  jobs = random_jobs(edit rng, 40)
+  var delayed = copy jobs
+  delayed[1 + rng.below(5)].not_before = 500
+
+  changes = patch.decode(diff(listed_by_start(jobs), listed_by_start(delayed)))
+  expect changes.lines.moves == [] and changes.surprises.corrections.size == 1
 }

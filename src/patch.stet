@@ -9,25 +9,20 @@
 //     added        a list of: splice
 //     queues       a list of: member, moves
 //     corrections  a list of: task, signed amount, which is 0 to repeat the one before
-//     lines        moves
+//     lines        the sorting's number, moves
 //
 // A list begins with its size. Its tasks, members or targets are rising, so each is written as the
 // number that were skipped to reach it. A splice is: front, back, bytes. Moves are a list of:
 // target, signed distance to the source, count - 1. Zeros fill the last byte.
 import ./codes { Malformed, Reader, Writer }
+import ./lines { Order, Sorting }
 import ./moves { Move }
 import ./roster { Edits, Rewording, Splice }
 import ./timing { Correction, QueueChange, Surprises }
 
 const format: u8 = 0xc5
 
-pub data Patch {
-  old_check: u32,
-  new_check: u32,
-  edits: Edits,
-  surprises: Surprises,
-  lines: List<Move>,  // These take the draft's tasks to the order of the new plan's lines.
-}
+pub data Patch { old_check: u32, new_check: u32, edits: Edits, surprises: Surprises, lines: Order }
 
 pub fn is_patch(input: [u8]) -> Bool { input.first() == format }
 
@@ -38,7 +33,8 @@ pub fn Patch.encode(self) -> List<u8> {
   out.field(@new_check, 32)
   write_edits(edit out, @edits)
   write_surprises(edit out, @surprises)
-  write_moves(edit out, @lines)
+  out.size(Int(@lines.sorting))
+  write_moves(edit out, @lines.moves)
   out.finish()
 }
 
@@ -53,7 +49,7 @@ pub fn decode(bytes: [u8]) -> Patch fails Malformed {
     new_check: u32(input.field(32)),
     edits: read_edits(edit input),
     surprises: read_surprises(edit input),
-    lines: read_moves(edit input),
+    lines: read_order(edit input),
   }
 
   input.finish()
@@ -133,6 +129,11 @@ fn read_surprises(edit input: Reader) -> Surprises {
   }
 
   surprises
+}
+
+fn read_order(edit input: Reader) -> Order {
+  sorting = Sorting.all.get(input.size()) else fail Malformed {}
+  Order { sorting, moves: read_moves(edit input) }
 }
 
 fn write_moves(edit out: Writer, list: [Move]) {

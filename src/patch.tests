@@ -4,7 +4,7 @@ fn empty() -> Patch {
     new_check: 0xa1a2a3a4,
     edits: Edits {},
     surprises: Surprises {},
-    lines: [],
+    lines: Order {},
   }
 }
 
@@ -24,18 +24,18 @@ fn with_every_part() -> Patch {
       queues: [QueueChange { member: 1, moves: list }, QueueChange { member: 2, moves: list }],
       corrections: List.filled_by(5, at => Correction { task: at * at, amount: amounts[at] }),
     },
-    lines: list,
+    lines: Order { sorting: :by_start_and_name, moves: list },
   }
 }
 
 test "the format, worked by hand" {
   header: List<u8> = [0xc5, 1, 2, 3, 4, 0xa1, 0xa2, 0xa3, 0xa4]
-  expect empty().encode() == header + [0b0_111_11_1_0]
+  expect empty().encode() == header + [0b0_111_11_11]
 
   // After the empty lists come a size of 1, a skip of 2, and 3 as the number 6.
   surprises = Surprises { corrections: [Correction { task: 2, amount: 3 }] }
   expect Patch { ..empty(), surprises }.encode()
-    == header + [0b0_111_1_010, 0b0110_0010, 0b010_1_0000]
+    == header + [0b0_111_1_010, 0b0110_0010, 0b010_11_000]
 }
 
 test "a patch is read back as it was written" {
