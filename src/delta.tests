@@ -55,7 +55,7 @@ test "the starts can change in any way at all" (before: Sketch, starts: List<Sta
 test "a plan that hasn't changed needs nothing, however tangled its links" (sketch: Sketch) {
   changes = compare(sketch.text(), sketch.text())
   expect changes.edits == Edits {} and changes.surprises == Surprises {}
-  expect changes.encode().size == 10
+  expect changes.encode().size == 11
 }
 
 const monday = "# Monday\na 0 10 crew:ana\nb 10 5 after:a\nc 15 5 crew:ana\nd 20 5 with:c+5\n"

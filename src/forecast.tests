@@ -1,6 +1,6 @@
 // Predicts a task that started at 100.
 fn moved(was_ready: Time?, ready: Ready?) -> Int {
-  predict(Past { start: 100, ready: was_ready }, ready)
+  predict(:push_and_pull, Past { start: 100, ready: was_ready }, ready)
 }
 
 test moved {
@@ -15,5 +15,18 @@ test moved {
 }
 
 test "an added task starts as soon as its links allow" {
-  expect predict(none, 45) == 45 and predict(none, none) == 0
+  habit = each(Habit.all)
+  expect predict(habit, none, 45) == 45 and predict(habit, none, none) == 0
+}
+
+fn by_habit(was_ready: Time?, ready: Ready) -> List<Int> {
+  Habit.all.map(habit => Int(predict(habit, Past { start: 100, ready: was_ready }, ready)))
+}
+
+test by_habit {
+  100, 130 => [130, 130, 130]
+  100, 70  => [70, 100, 70]
+  80, 95   => [100, 100, 115]
+  80, 50   => [100, 100, 70]
+  none, 70 => [100, 100, 100]
 }

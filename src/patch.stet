@@ -8,6 +8,7 @@
 //     reworded     a list of: task, splice
 //     added        a list of: splice
 //     queues       a list of: member, moves
+//     habit        its number
 //     corrections  a list of: task, signed amount, which is 0 to repeat the one before
 //     lines        the sorting's number, moves
 //
@@ -15,6 +16,7 @@
 // number that were skipped to reach it. A splice is: front, back, bytes. Moves are a list of:
 // target, signed distance to the source, count - 1. Zeros fill the last byte.
 import ./codes { Malformed, Reader, Writer }
+import ./forecast { Habit }
 import ./lines { Order, Sorting }
 import ./moves { Move }
 import ./roster { Edits, Rewording, Splice }
@@ -101,6 +103,8 @@ fn write_surprises(edit out: Writer, surprises: Surprises) {
     write_moves(edit out, change.moves)
   }
 
+  out.size(Int(surprises.habit))
+
   next = 0
   var previous = 0
   out.size(surprises.corrections.size)
@@ -117,6 +121,8 @@ fn read_surprises(edit input: Reader) -> Surprises {
     member = read_rising(edit input, edit next)
     surprises.queues.push(QueueChange { member, moves: read_moves(edit input) })
   }
+
+  surprises.habit = Habit.all.get(input.size()) else fail Malformed {}
 
   next = 0
   var amount = 0

@@ -22,6 +22,7 @@ fn with_every_part() -> Patch {
     },
     surprises: Surprises {
       queues: [QueueChange { member: 1, moves: list }, QueueChange { member: 2, moves: list }],
+      habit: :keep_slack,
       corrections: List.filled_by(5, at => Correction { task: at * at, amount: amounts[at] }),
     },
     lines: Order { sorting: :by_start_and_name, moves: list },
@@ -30,12 +31,12 @@ fn with_every_part() -> Patch {
 
 test "the format, worked by hand" {
   header: List<u8> = [0xc5, 1, 2, 3, 4, 0xa1, 0xa2, 0xa3, 0xa4]
-  expect empty().encode() == header + [0b0_111_11_11]
+  expect empty().encode() == header + [0b0_111_111_1, 0b1_0000000]
 
-  // After the empty lists come a size of 1, a skip of 2, and 3 as the number 6.
+  // After the empty lists and the habit come a size of 1, a skip of 2, and 3 as the number 6.
   surprises = Surprises { corrections: [Correction { task: 2, amount: 3 }] }
   expect Patch { ..empty(), surprises }.encode()
-    == header + [0b0_111_1_010, 0b0110_0010, 0b010_11_000]
+    == header + [0b0_111_11_01, 0b0_0110_001, 0b0010_11_00]
 }
 
 test "a patch is read back as it was written" {

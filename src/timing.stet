@@ -1,6 +1,6 @@
 // Works out the new plan's starts from the old plan and the surprises. Sender and receiver take the
 // same walk, so they make the same predictions. A task is known here by its position in the draft.
-import ./forecast { Past, Ready, predict }
+import ./forecast { Habit, Past, Ready, predict }
 import ./links { Graph, Overlaps, Queue }
 import ./moves { Move }
 import ./plan { Catalog, Task, Time }
@@ -13,7 +13,11 @@ pub data QueueChange { member: Size, moves: List<Move> }
 pub data Correction { task: Size, amount: Int } where amount != 0
 
 // Both lists are rising, by member and by task.
-pub data Surprises { queues: List<QueueChange> = [], corrections: List<Correction> = [] }
+pub data Surprises {
+  queues: List<QueueChange> = [],
+  habit: Habit = :push_and_pull,
+  corrections: List<Correction> = [],
+}
 
 // What both ends know before any surprise.
 type Baseline {
@@ -78,16 +82,34 @@ pub fn Surprises.find(catalog: Catalog, before: [Task], draft: Draft, actual: [T
     actual[task]
   })
 
-  surprises.corrections = corrections_for(baseline.pasts, readies, actual)
+  (surprises.habit, surprises.corrections) = fit(baseline.pasts, readies, actual)
   surprises
 }
 
-fn corrections_for(pasts: [Past], readies: [Ready?], actual: [Time]) -> List<Correction> {
+// Returns the habit that leaves the fewest surprises, and the corrections for those.
+fn fit(pasts: [Past], readies: [Ready?], actual: [Time]) -> (Habit, List<Correction>) {
+  require readies.size == actual.size
+
+  var best = Habit.push_and_pull, fewest = corrections_for(best, pasts, readies, actual)
+  for habit in [Habit.push_only, :keep_slack] {
+    corrections = corrections_for(habit, pasts, readies, actual)
+    if corrections.size < fewest.size { (best, fewest) = (habit, corrections) }
+  }
+
+  (best, fewest)
+}
+
+fn corrections_for(
+  habit: Habit,
+  pasts: [Past],
+  readies: [Ready?],
+  actual: [Time],
+) -> List<Correction> {
   require readies.size == actual.size
 
   var corrections = List<Correction>()
   for task, start in actual {
-    amount = start - predict(pasts.get(task), readies[task])
+    amount = start - predict(habit, pasts.get(task), readies[task])
     if amount != 0 { corrections.push(Correction { task, amount }) }
   }
 
@@ -112,7 +134,7 @@ pub fn Surprises.starts(self, catalog: Catalog, before: [Task], draft: Draft) ->
 
   graph = baseline.graph(catalog, draft)
   walk(graph, edit baseline.starts, (task, ready) => {
-    start = amounts[task].checked_add(predict(baseline.pasts.get(task), ready))
+    start = amounts[task].checked_add(predict(@habit, baseline.pasts.get(task), ready))
       else fail OutOfRange {}
     Time.of(start) else fail OutOfRange {}
   }) catch OutOfRange(_) {

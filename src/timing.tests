@@ -16,6 +16,7 @@ fn surprises_in(old_text: Str, new_text: Str) -> Text {
   expect surprises.starts(catalog, before.tasks, draft) == actual
 
   var words = surprises.queues.map(change => "{change.moves.size} moved")
+  if surprises.habit != :push_and_pull { words.push(surprises.habit.name) }
   for correction in surprises.corrections {
     name = catalog.spelling(draft.tasks[correction.task].name)
     words.push("{name.utf8_lossy()} {correction.amount}")
@@ -39,6 +40,11 @@ test chain_becomes {
   "d 40 5 after:c;c 20 10 after:b;a 0 10"                                 => ""
   "d 42 5 after:c;c 32 10 after:x;x 20 12 after:b;b 10 10 after:a;a 0 10" => ""
   "d 40 5 after:c;c 20 10 after:b;b 10 10 after:a;a 5 10"                 => "b -5, a 5"
+}
+
+test "the sender picks the habit that fits" {
+  expect chain_becomes("d 40 5 after:c;c 20 10 after:b;b 10 10 after:a;a 0 4") == "push_only"
+  expect chain_becomes("d 45 5 after:c;c 25 10 after:b;b 15 10 after:a;a 5 10") == "keep_slack, a 5"
 }
 
 fn shift_becomes(revised: Str) -> Text {
