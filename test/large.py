@@ -1,0 +1,67 @@
+#!/usr/bin/env python3
+"""Sends revisions of a plan of 200,000 tasks through the built program, and checks each patch's
+size. An argument gives another number of tasks."""
+import os
+import random
+import subprocess
+import sys
+import time
+
+COUNT = int(sys.argv[1]) if len(sys.argv) > 1 else 200_000
+rng = random.Random(1)
+
+
+def new_task(number):
+    leaders = {f"task-{rng.randrange(max(number - 50, 0), number)}" for _ in range(min(number, 2))}
+    return f"task-{number}", rng.randrange(5, 90), sorted(leaders), f"crew-{rng.randrange(12)}"
+
+
+def schedule(tasks, not_before=None):
+    """Starts each task as soon as its leaders and its crew member allow."""
+    ends, rows = {}, []
+    for name, duration, leaders, member in tasks:
+        start = max([ends.get(other, 0) for other in leaders + [member]])
+        start = max(start, (not_before or {}).get(name, 0))
+        ends[name] = ends[member] = start + duration
+        links = "".join(f" after:{leader}" for leader in leaders)
+        rows.append((start, f"{name} {start} {duration}{links} crew:{member}\n"))
+    return rows
+
+
+def circle(delay):
+    """One chain through every task, listed backwards, whose first task follows its last."""
+    starts = [(n, 10 * n + delay) for n in reversed(range(COUNT))]
+    return [(start, f"t{n} {start} 10 after:t{(n - 1) % COUNT}\n") for n, start in starts]
+
+
+def timed(*arguments):
+    began = time.monotonic()
+    subprocess.run([os.environ["PROGRAM"], *arguments], check=True, timeout=60)
+    return f"{arguments[0]} {1000 * (time.monotonic() - began):.0f} ms"
+
+
+def send(title, old, new, max_bytes):
+    for name, rows in ("old", old), ("new", new):
+        with open(name, "w") as file:
+            file.writelines(line for _, line in rows)
+
+    sent = timed("diff", "old", "new", "-o", "patch")
+    received = timed("apply", "old", "patch", "-o", "got")
+    subprocess.run(["cmp", "new", "got"], check=True)
+    size = os.path.getsize("patch")
+    print(f"{title}: {len(set(new) - set(old))} lines changed, {size} bytes, {sent}, {received}")
+    assert size <= max_bytes, f"expected at most {max_bytes} bytes"
+
+
+tasks = [new_task(number) for number in range(COUNT)]
+planned = schedule(tasks)
+delayed = schedule(tasks, {"task-20": planned[20][0] + 500})
+repair = ("repair", 900, ["task-25"], "crew-3")
+scattered = [(0, line.replace(f" {at} ", f" {rng.randrange(10**6)} ", 1)) for at, line in planned]
+rng.shuffle(scattered)
+
+send("unrelated starts and order", planned, scattered, 16 * COUNT)
+send("one circle", circle(0), circle(7), 20)
+send("one added, one removed", planned, schedule(tasks[:30] + [repair] + tasks[31:]), 80)
+send("one delay, listed by start", sorted(planned), sorted(delayed), 16)
+send("one delay", planned, delayed, 16)
