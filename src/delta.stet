@@ -2,8 +2,8 @@
 import xxh
 import ./lines { Order }
 import ./patch { Patch }
-import ./plan { BadLine, Catalog }
-import ./roster { Edits }
+import ./plan { BadLine, Catalog, Task, Time }
+import ./roster { Draft, Edits }
 import ./timing { Surprises }
 
 pub type BadPlan = old_plan(BadLine) | new_plan(BadLine)
@@ -42,7 +42,7 @@ fn compare(old_text: [u8], new_text: [u8]) -> Patch fails BadPlan {
 
   positions = catalog.positions(draft.tasks)
   order = after.tasks.map(task => positions[task.name] else panic("the draft has every new task"))
-  var starts = List<plan.Time>.filled(order.size, 0)
+  var starts = List<Time>.filled(order.size, 0)
   for line, task in order { starts[task] = after.tasks[line].start }
 
   old_hash = xxh.xxh64(old_text)
@@ -57,6 +57,15 @@ fn compare(old_text: [u8], new_text: [u8]) -> Patch fails BadPlan {
 
 // Returns the new plan.
 pub fn apply(old_text: [u8], bytes: [u8]) -> List<u8> fails Refusal {
+  apply_and_inspect(old_text, bytes, (_, _) => {})
+}
+
+// What the receiver worked out on the way. `starts` has one for each of the draft's tasks.
+pub data Revision { patch: read Patch, before: [Task], draft: read Draft, starts: [Time] }
+
+// Calls `inspect` once the new plan has passed its check.
+pub fn apply_and_inspect(old_text: [u8], bytes: [u8], inspect: fn(Catalog, Revision)) -> List<u8>
+    fails Refusal {
   if not patch.is_patch(bytes) { fail Refusal.not_a_patch }
   changes = patch.decode(bytes) catch _ { fail Refusal.damaged }
   old_hash = xxh.xxh64(old_text)
@@ -74,6 +83,8 @@ pub fn apply(old_text: [u8], bytes: [u8]) -> List<u8> fails Refusal {
   new_text.reserve(old_text.size)
   for task in order { draft.tasks[task].write(starts[task], edit new_text) }
   if new_check(old_hash, new_text) != changes.new_check { fail Refusal.damaged }
+
+  inspect(catalog, Revision { patch: changes, before: before.tasks, draft, starts })
   new_text
 }
 

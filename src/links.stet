@@ -3,19 +3,19 @@
 import ./forecast { Ready }
 import ./plan { Catalog, Name, Task, Time, max_time }
 
-// One crew member's tasks, in the order that they do them.
-pub type Queue = List<Size>
+// Each crew member's tasks, in the order that they do them. A patch knows a member by their
+// position here, which follows their first mention, since a Name can differ between sender and
+// receiver.
+pub type Queues = Map<Name, List<Size>>
 
-// Returns a queue for each crew member, with their tasks in the order of the list. Members come in
-// the order of their first mention, since their Names can differ between sender and receiver.
-pub fn crew_queues(catalog: Catalog, tasks: [Task]) -> List<Queue> {
-  var queues = List<Queue>(), queue_of = Map<Name, Size>()
+// The queues are left in the order of the list.
+pub fn crew_queues(catalog: Catalog, tasks: [Task]) -> Queues {
+  var queues: Queues = Map()
   for position, task in tasks {
     for link in catalog.links_of(task) {
       if link.kind != :crew { continue }
-      member = queue_of.get_or_insert(link.target, queues.size)
-      if member == queues.size { queues.push([]) }
-      if queues[member].last() != position { queues[member].push(position) }
+      edit queue = queues.get_or_insert(link.target, [])
+      if queue.last() != position { queue.push(position) }
     }
   }
 
@@ -38,7 +38,7 @@ data Edge { leader: Size, offset: Offset }
 pub type Graph { edges: List<Edge>, firsts: List<Size>, ends: List<Size> }
 
 // A link from a task to itself, or to one that isn't in the list, is ignored.
-pub fn Graph.new(catalog: Catalog, tasks: [Task], queues: [Queue]) -> Graph {
+pub fn Graph.new(catalog: Catalog, tasks: [Task], queues: Queues) -> Graph {
   var firsts = List<Size>(), room: Size = 0
   for task in tasks {
     firsts.push(room)
@@ -58,7 +58,7 @@ pub fn Graph.new(catalog: Catalog, tasks: [Task], queues: [Queue]) -> Graph {
     }
   }
 
-  for queue in queues {
+  for _, queue in queues {
     for place in 1..queue.size {
       leader = queue[place - 1]
       graph.add(queue[place], Edge { leader, offset: tasks[leader].duration })

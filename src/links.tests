@@ -3,7 +3,7 @@ fn graph_of(text: Str) -> (Graph, List<Time>) {
   tasks = catalog.read_plan(text).tasks
   starts = tasks.map(task => task.start)
   var queues = crew_queues(catalog, tasks)
-  for edit queue in queues { sort_queue(edit queue, tasks, starts) }
+  for _, edit queue in queues { sort_queue(edit queue, tasks, starts) }
   (Graph.new(catalog, tasks, queues), starts)
 }
 

@@ -2,12 +2,14 @@
 import cli
 import io
 import system
-import ./delta
+import ./delta { Refusal }
+import ./report
 
 // Sends a revised timeline as the few edits that caused it.
 type Command =
-  | diff(Diff)    // make the patch that turns OLD into NEW
-  | apply(Apply)  // rebuild the new plan from OLD and a patch
+  | diff(Diff)        // make the patch that turns OLD into NEW
+  | apply(Apply)      // rebuild the new plan from OLD and a patch
+  | explain(Explain)  // list the edits and corrections in a patch
 
 data Diff {
   old_plan: cli.File,
@@ -21,6 +23,11 @@ data Apply {
   out: cli.File?,         // save the new plan here, which may be OLD, instead of printing it
 }
 
+data Explain {
+  old_plan: cli.File,
+  patch: cli.FileOrDash,  // or - for standard input
+}
+
 Command is cli.Cli
 
 Diff is cli.Cli {
@@ -28,6 +35,7 @@ Diff is cli.Cli {
 }
 
 Apply is cli.Cli { old_plan as "OLD", patch as "PATCH", out as "-o --out NEW" }
+Explain is cli.Cli { old_plan as "OLD", patch as "PATCH" }
 
 table Trouble  | exit_code: u8 {
   bad_input    | 1
@@ -90,11 +98,19 @@ fn run_apply(command: Apply) {
   refuse_to_overwrite(command.patch.path(), command.out)
   old_text = read(command.old_plan.path())
   patch = read(command.patch.path())
-  new_text = delta.apply(old_text, patch) catch refusal {
-    fail Failure { trouble: :bad_input, message: "{command.patch.text()}: {refusal.message}" }
-  }
-
+  new_text = delta.apply(old_text, patch) catch e { fail refused(command.patch, e) }
   write(command.out, new_text)
+}
+
+fn run_explain(command: Explain) {
+  old_text = read(command.old_plan.path())
+  patch = read(command.patch.path())
+  text = report.explain(old_text, patch) catch e { fail refused(command.patch, e) }
+  write(none, text)
+}
+
+fn refused(patch: cli.FileOrDash, refusal: Refusal) -> Failure {
+  Failure { trouble: :bad_input, message: "{patch.text()}: {refusal.message}" }
 }
 
 fn main() -> u8 {
@@ -103,6 +119,7 @@ fn main() -> u8 {
     match command {
       :diff(options) => run_diff(options)
       :apply(options) => run_apply(options)
+      :explain(options) => run_explain(options)
     }
   } catch failure {
     return io.report(failure.trouble.exit_code, "cause: {system.unquoted_line(failure.message)}")

@@ -27,6 +27,16 @@ test "a patch rebuilds the new plan, printed or saved" with scenarios {
   })
 }
 
+test "explain names the cause" with scenarios {
+  with_tool(() => {
+    expect run_command("explain old patch") == CommandResult {
+      stdout: "corrected wake to 7, predicted 0\n3 tasks moved, 1 correction, 12 bytes\n",
+    }
+
+    expect run_command("explain old new") == failed(1, "new: this isn't a patch")
+  })
+}
+
 test "the second input can be standard input" with scenarios {
   with_tool(() => {
     expect run_command("diff old - -o piped", input: revised) == CommandResult {}

@@ -1,7 +1,7 @@
 // Works out the new plan's starts from the old plan and the surprises. Sender and receiver take the
 // same walk, so they make the same predictions. A task is known here by its position in the draft.
 import ./forecast { Habit, Past, Ready, predict }
-import ./links { Graph, Overlaps, Queue }
+import ./links { Graph, Overlaps, Queues }
 import ./moves { Move }
 import ./plan { Catalog, Task, Time }
 import ./roster { Draft }
@@ -21,16 +21,16 @@ pub data Surprises {
 
 // What both ends know before any surprise.
 type Baseline {
-  pasts: List<Past>,    // Only the kept tasks have one.
-  starts: List<Time>,   // The old starts, and 0 for each added task.
-  queues: List<Queue>,  // The kept tasks in their old order, and then the added ones.
+  pasts: List<Past>,   // Only the kept tasks have one.
+  starts: List<Time>,  // The old starts, and 0 for each added task.
+  queues: Queues,      // The kept tasks in their old order, and then the added ones.
   overlaps: Overlaps,
 }
 
 fn Baseline.new(catalog: Catalog, before: [Task], draft: Draft) -> Baseline {
   old_starts = before.map(task => task.start)
   var old_queues = links.crew_queues(catalog, before)
-  for edit queue in old_queues { links.sort_queue(edit queue, before, old_starts) }
+  for _, edit queue in old_queues { links.sort_queue(edit queue, before, old_starts) }
   old_graph = Graph.new(catalog, before, old_queues)
   pasts = draft.origins.map(origin => {
     start = old_starts[origin]
@@ -40,7 +40,7 @@ fn Baseline.new(catalog: Catalog, before: [Task], draft: Draft) -> Baseline {
   var starts = pasts.map(past => past.start)
   starts.grow_to(draft.tasks.size, 0)
   var queues = links.crew_queues(catalog, draft.tasks)
-  for edit queue in queues {
+  for _, edit queue in queues {
     kept = queue.partition_point(task => task < pasts.size)
     links.sort_queue(edit queue[..kept], draft.tasks, starts)
   }
@@ -66,7 +66,8 @@ fn walk<E>(graph: Graph, edit starts: [Time], settle: fn(Size, Ready?) -> Time f
 pub fn Surprises.find(catalog: Catalog, before: [Task], draft: Draft, actual: [Time]) -> Surprises {
   var baseline = Baseline.new(catalog, before, draft), surprises = Surprises {}
   var scratch = List<Size>.filled(actual.size, 0)
-  for member, edit queue in baseline.queues {
+  for member in 0..baseline.queues.size {
+    edit queue = baseline.queues.value_at(member)
     expected = copy queue
     links.sort_queue(edit queue, draft.tasks, actual)
     changes = moves.between(expected, queue, edit scratch)
@@ -122,7 +123,8 @@ type OutOfRange {}
 pub fn Surprises.starts(self, catalog: Catalog, before: [Task], draft: Draft) -> List<Time>? {
   var baseline = Baseline.new(catalog, before, draft)
   for change in @queues {
-    edit queue = try baseline.queues.get(change.member)
+    if change.member >= baseline.queues.size { return none }
+    edit queue = baseline.queues.value_at(change.member)
     queue = try moves.apply(queue, change.moves)
   }
 

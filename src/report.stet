@@ -1,0 +1,71 @@
+// Says in words what a patch holds, so that a planner can see what it's paying for.
+import printf
+import ./delta { Refusal, Revision }
+import ./links
+import ./plan { Catalog, Name }
+
+pub fn explain(old_text: [u8], bytes: [u8]) -> Text fails Refusal {
+  var text = ""
+  _ = delta.apply_and_inspect(old_text, bytes, (catalog, revision) => {
+    text = describe_edits(catalog, revision) + describe_surprises(catalog, revision)
+    text.add(summary(revision, bytes.size))
+  })
+
+  text
+}
+
+fn describe_edits(catalog: Catalog, revision: Revision) -> Text {
+  edits = revision.patch.edits
+  var text = if edits.preamble is none { "" } else { "edited the opening comments\n" }
+  for task in edits.removed {
+    text.add("removed {shown(catalog, revision.before[task].name)}\n")
+  }
+
+  for change in edits.reworded {
+    text.add("edited {shown(catalog, revision.before[change.task].name)}\n")
+  }
+
+  for task in revision.draft.tasks[revision.draft.origins.size..] {
+    text.add("added {shown(catalog, task.name)}\n")
+  }
+
+  text
+}
+
+fn describe_surprises(catalog: Catalog, revision: Revision) -> Text {
+  surprises = revision.patch.surprises
+  queues = links.crew_queues(catalog, revision.draft.tasks)
+  var text = ""
+  for change in surprises.queues {
+    count = change.moves.sum(move => Int(move.count)).with_noun("task", "tasks")
+    text.add("placed {count} in the order for {shown(catalog, queues.key_at(change.member))}\n")
+  }
+
+  for correction in surprises.corrections {
+    name = shown(catalog, revision.draft.tasks[correction.task].name)
+    start = revision.starts[correction.task]
+    text.add("corrected {name} to {start}, predicted {start - correction.amount}\n")
+  }
+
+  count = revision.patch.lines.moves.sum(move => Int(move.count))
+  if count > 0 {
+    text.add("placed {count.with_noun("line", "lines")} in the file\n")
+  }
+
+  text
+}
+
+fn summary(revision: Revision, patch_size: Int) -> Text {
+  var moved = 0
+  for task, origin in revision.draft.origins {
+    moved += Int(revision.starts[task] != revision.before[origin].start)
+  }
+
+  corrections = revision.patch.surprises.corrections.size.with_noun("correction", "corrections")
+  "{moved.with_noun("task", "tasks")} moved, {corrections}, {patch_size} bytes\n"
+}
+
+// A name may hold any bytes, and these are going to a terminal.
+fn shown(catalog: Catalog, name: Name) -> Text {
+  printf.replace_control_chars(catalog.spelling(name).utf8_lossy())
+}
