@@ -16,6 +16,7 @@ pub table Refusal | message: Str {
 
 // Returns the patch that turns the first plan into the second.
 pub fn diff(old_text: [u8], new_text: [u8]) -> List<u8> fails BadPlan {
+  claim terminates
   claim if succeeds { rebuilds(old_text, result, new_text) }
 
   bytes = compare(old_text, new_text).encode()
@@ -57,6 +58,8 @@ fn compare(old_text: [u8], new_text: [u8]) -> Patch fails BadPlan {
 
 // Returns the new plan.
 pub fn apply(old_text: [u8], bytes: [u8]) -> List<u8> fails Refusal {
+  claim terminates
+
   apply_and_inspect(old_text, bytes, (_, _) => {})
 }
 

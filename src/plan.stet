@@ -90,6 +90,7 @@ fn bad_line(text: [u8], at: Size, mistake: Mistake) -> BadLine {
 // Reads the task whose line begins at `at`, and moves on to the next task's line.
 pub fn Catalog.read_task(edit self, take text: [u8], edit at: Size) -> Task fails Mistake {
   from text
+  claim if succeeds { old at < at <= text.size }
 
   line = at
   at = text.skip(at, blanks)
@@ -108,6 +109,8 @@ pub fn Catalog.read_task(edit self, take text: [u8], edit at: Size) -> Task fail
 
   first_link = @links.size
   loop {
+    decreases text.size - at
+
     at = text.skip(at, blanks)
     if is_word_end(text, at) { break }
     @links.push(@read_link(text, edit at))
@@ -127,6 +130,7 @@ pub fn Catalog.read_task(edit self, take text: [u8], edit at: Size) -> Task fail
 
 fn Catalog.read_link(edit self, text: [u8], edit at: Size) -> Link fails Mistake {
   from text
+  claim if succeeds { old at < at <= text.size }
 
   kind: LinkKind = if skip_prefix(text, edit at, "after:") {
     :after

@@ -108,6 +108,19 @@ fn corrections_for(
 ) -> List<Correction> {
   require readies.size == actual.size
 
+  // A task that lands where it's predicted has no correction, since an amount is never 0.
+  claim every correction in result {
+    correction.task < actual.size
+      and predict(habit, pasts.get(correction.task), readies[correction.task]) + correction.amount
+        == actual[correction.task]
+  }
+
+  // Every other task has one.
+  claim every task, start in actual {
+    predict(habit, pasts.get(task), readies[task]) == start
+      or result.any(correction => correction.task == task)
+  }
+
   var corrections = List<Correction>()
   for task, start in actual {
     amount = start - predict(habit, pasts.get(task), readies[task])
