@@ -22,6 +22,8 @@ fn Sorting.arrange(self, catalog: Catalog, tasks: [Task], starts: [Time]) -> Lis
 
 // `actual` has the position in the draft of each line's task.
 pub fn Order.find(catalog: Catalog, tasks: [Task], starts: [Time], actual: [Size]) -> Order {
+  require actual.size == tasks.size, every task in actual { task < tasks.size }
+
   var scratch = List<Size>.filled(tasks.size, 0), best = Order {}, steps_back = 0
   for line in 1..actual.size {
     steps_back += Int(starts[actual[line]] < starts[actual[line - 1]])
