@@ -113,13 +113,13 @@ test "a delay is the only correction, whatever it pushes" (seed: u32) {
   expect correction_count(jobs, delayed) == 1
 }
 
-type Change = resize | remove | link | reassign | insert
+type Change = resize | remove | link | reassign | insert | postpone
 
 test "what other edits push or pull needs no correction" (seed: u32, changes: List<Change>) {
   var rng = random.new(seed)
   jobs = random_jobs(edit rng, 30)
   var edited = copy jobs
-  for change in changes.first_items(8) {
+  for step, change in changes.first_items(8) {
     at = 1 + rng.below(edited.size - 1)
     match change {
       :resize => edited[at].duration = 1 + rng.below(120)
@@ -127,16 +127,30 @@ test "what other edits push or pull needs no correction" (seed: u32, changes: Li
       :link => edited[at].follows.push((edited[rng.below(at)].id, 0))
       :reassign => edited[at].crew = [rng.below(5)]
       :insert => {
-        // A job that only waits for its crew, and that nothing else waits for, can go anywhere.
-        job = Job { id: 100 + at, duration: 5, follows: [(0, 0)], crew: [rng.below(4)] }
-        edited.retain(other => other.id != job.id)
-        edited.insert(1 + rng.below(edited.size), job)
+        job = Job { id: 100 + step, duration: 5, follows: [(0, 0)], crew: [rng.below(4)] }
+        edited.insert(at, job)
+      }
+      :postpone => {
+        // The scheduler only looks back, so a job can't be put after one that's linked to it.
+        job = edited.remove(at)
+        follower = edited.find_where(other => {
+          (other.follows + other.joins).any(((id, _)) => id == job.id)
+        })
+
+        edited.insert(at + rng.below((follower else edited.size) - at + 1), job)
       }
     }
   }
 
   expect correction_count(jobs, edited) == 0
   expect correction_count(edited, jobs) == 0
+}
+
+test "a link that's broken as soon as it's added costs a correction" {
+  first = Job { id: 0, duration: 10 }
+  jobs = [first, Job { id: 1, duration: 5, follows: [(0, 0)] }]
+  added = Job { id: 2, duration: 5, follows: [(0, 0)] }
+  expect correction_count(jobs, [first, Job { ..jobs[1], follows: [(0, 0), (2, 0)] }, added]) == 1
 }
 
 test "a delay that moves hundreds of tasks takes at most 14 bytes" {
