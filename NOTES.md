@@ -17,5 +17,17 @@
 3. Tasks are added and removed before any time is predicted, so the tasks that this pushes or pulls
    need no correction either.
 4. Circular links never cause a hang.
-5. A damaged patch, or one made for another plan, is refused. It never gives the station a wrong
-   plan, or costs it the one it has.
+5. A damaged patch, or one made for another plan, never gives the station a wrong plan, or costs it
+   the one it has.
+
+## Other rules
+- Tasks are matched by name, so a renamed task is sent as one removed and one added.
+- An added task with no link to go by is predicted to start at 0.
+- A link from a task to itself, or to a missing task, is kept in the text and predicts nothing.
+- A circle is cut at the link that closes it, where the leader's old start is used. That can cost a
+  correction.
+- Comment lines and blank lines belong to the task above them, and are sent again if they change
+  tasks. So is padding that changes, as when a start in an aligned column gains a digit.
+- A patch only fits the very bytes that it was made from, so the station mustn't reformat its plan.
+- `diff` won't print a patch to a terminal, and `-o` can't name an input, apart from `apply`'s old
+  plan.
