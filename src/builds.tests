@@ -1,0 +1,153 @@
+// The ground and the station won't always run the same build. These patches were made by the first
+// build that wrote format 0xc5, so don't record them again to get a test to pass. A change to how
+// they're read, which includes every detail of the prediction, needs a new format byte.
+import codec
+import random
+import xxh
+import ./delta
+
+data Recording { old_text: Text, new_text: Text, hex: Text }
+
+const recordings: List<Recording> = [
+  // Nothing changes.
+  Recording { old_text: "a 0 10\n", new_text: "a 0 10\n", hex: "c5d16fa0cd3d80ae167f80" },
+  // A push uses up slack.
+  Recording {
+    old_text: "d 40 5 after:c\nc 20 10 after:b+0\nb 10 10 with:a+10\na 0 10\n",
+    new_text: "d 45 5 after:c\nc 35 10 after:b+0\nb 25 10 with:a+10\na 15 10\n",
+    hex: "c59e330842501a9c0c7d39bb",
+  },
+  // Only a task without slack is pulled.
+  Recording {
+    old_text: "a 0 10\nb 10 5 after:a\nc 30 5 after:b\n",
+    new_text: "a -4 10\nb 6 5 after:a\nc 30 5 after:b\n",
+    hex: "c519d88575f189bfc47d49e0",
+  },
+  // Planners who never pull.
+  Recording {
+    old_text: "a 0 10\nb 10 5 after:a\nc 15 5 after:b\n",
+    new_text: "a 0 4\nb 10 5 after:a\nc 15 5 after:b\n",
+    hex: "c54b50441777603f665482469ae0",
+  },
+  // Planners who keep their slack.
+  Recording {
+    old_text: "a 0 10\nb 15 5 after:a\nc 30 5 after:b\n",
+    new_text: "a 3 10\nb 18 5 after:a\nc 33 5 after:b\n",
+    hex: "c518b7db6584db133d7b292c",
+  },
+  // A broken link keeps its largest overlap.
+  Recording {
+    old_text: "a 0 13\nb 0 10\nc 10 5 after:a with:a+11 after:b\n",
+    new_text: "a 5 13\nb 0 10\nc 15 5 after:a with:a+11 after:b\n",
+    hex: "c566cc2fa50eb6a77c7d4ab0",
+  },
+  // A circle is cut.
+  Recording {
+    old_text: "a 0 10 after:c\nb 10 10 after:a\nc 20 10 after:b after:c after:x\n",
+    new_text: "a 5 10 after:c\nb 15 10 after:a\nc 25 10 after:b after:c after:x\n",
+    hex: "c5abb6a9b711b1cf687d22ac",
+  },
+  // The second crew member changes their order.
+  Recording {
+    old_text: "a 0 10 crew:bo\nb 20 10 crew:ana\nc 10 10 crew:ana crew:bo\nd 10 0 crew:ana\n",
+    new_text: "a 0 10 crew:bo\nb 0 10 crew:ana\nc 10 10 crew:ana crew:bo\nd 10 0 crew:ana\n",
+    hex: "c5b84822218b88129674948691cf80",
+  },
+  // Every kind of edit.
+  Recording {
+    old_text: "# Monday\r\ngone 0 1\r\na 0 10 crew:ana\r\nb 10 5 after:a # x\r\n",
+    new_text: "# Tuesday\r\nrun-1 10 2 crew:ana\r\na 0 10 crew:ana\r\nb 10 6 after:a # x\r\nrun-2 12 2 crew:ana",
+    hex: "c51d5897c5f0abc95fb1120a8eacae6a988172366cc8e4eadc5a624060406440c6e4caee74c2dcc21a14425c644060406440c6e4caee74c2dcc3ea42",
+  },
+  // Lines listed by start.
+  Recording {
+    old_text: "c 0 1\nb 1 1\na 2 1\nd 3 1\n",
+    new_text: "d 1 1\nb 2 1\na 2 1\nc 9 1\n",
+    hex: "c576c20bb0b9ecf1427de62b2750",
+  },
+  // Lines listed by start and name.
+  Recording {
+    old_text: "c 0 1\nb 1 1\na 2 1\nd 3 1\n",
+    new_text: "d 1 1\na 2 1\nb 2 1\nc 9 1\n",
+    hex: "c576c20bb0b2c341877de62b2768",
+  },
+  // The ends of time.
+  Recording {
+    old_text: "a 999999999999999999 0\nb -999999999999999999 0 after:a\n",
+    new_text: "a -999999999999999999 0\nb 999999999999999999 0 after:a\n",
+    hex: "c5169cb25ae9b0c5327da0fef05b59d3b1ffff70205e0b6b3a763ffff180",
+  },
+]
+
+test "this build applies the first build's patches" {
+  recording = recordings[each(0..recordings.size)]
+  bytes = codec.from_hex(recording.hex) else panic("a recording is in hex")
+  expect delta.apply(recording.old_text, bytes) == recording.new_text.bytes
+}
+
+test "this build makes the patches that the first build applies" {
+  recording = recordings[each(0..recordings.size)]
+  expect codec.hex(delta.diff(recording.old_text, recording.new_text)) == recording.hex
+}
+
+// The digest below depends on every draw from here on, so no other test shares these helpers.
+data Row { id: Int, start: Int, rest: Text }
+
+// Small numbers make ties, circles and broken or dangling links common.
+fn drawn_row(edit rng: random.Rng, id: Int) -> Row {
+  var rest = "{rng.below(6)}"
+  for _ in 0..rng.below(4) {
+    rest.add(match rng.below(3) {
+      0 => " after:t{rng.below(14)}+{rng.below(3)}"
+      1 => " with:t{rng.below(14)}+{rng.below(3)}"
+      else => " crew:c{rng.below(3)}"
+    })
+  }
+
+  Row { id, start: rng.below(30) - 5, rest }
+}
+
+fn drawn_revision(edit rng: random.Rng, rows: [Row]) -> List<Row> {
+  var revised = List<Row>()
+  delay = rng.below(9) - 4
+  for row in rows {
+    match rng.below(12) {
+      0 => {}
+      1 => revised.push(drawn_row(edit rng, row.id))
+      2 | 3 => revised.push(Row { ..row, start: rng.below(30) })
+      4 | 5 => revised.push(row)
+      else => revised.push(Row { ..row, start: row.start + delay })
+    }
+  }
+
+  for id in rows.size..rows.size + rng.below(3) { revised.push(drawn_row(edit rng, id)) }
+  match rng.below(4) {
+    0 => rng.shuffle(edit revised)
+    1 => revised.sort_by(row => row.start)
+    2 => revised.sort_by(row => (row.start, "t{row.id}"))
+    else => {}
+  }
+
+  revised
+}
+
+fn text_of(rows: [Row]) -> Text {
+  rows.map(row => "t{row.id} {row.start} {row.rest}\n").join("")
+}
+
+// Between them, these depend on details that are too many to record by hand, such as how ties are
+// broken and where each circle is cut. If only the sender's choices are meant to change, first save
+// these patches, so that the receiver is still tested on them.
+test "a thousand tangled revisions get the first build's patches, and are rebuilt from them" {
+  var rng = random.new(1), digest: u64 = 0
+  for _ in 0..1000 {
+    var rows = List<Row>()
+    for id in 0..rng.below(14) { rows.push(drawn_row(edit rng, id)) }
+    (old_text, new_text) = (text_of(rows), text_of(drawn_revision(edit rng, rows)))
+    bytes = delta.diff(old_text, new_text)
+    expect delta.apply(old_text, bytes) == new_text.bytes
+    digest = xxh.xxh64(bytes, digest)
+  }
+
+  expect digest == 15325367058198218139
+}
