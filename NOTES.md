@@ -9,6 +9,10 @@
   slack is taken to be where the planners want it.
 - **In what order does a crew member do their tasks?** In the order of their starts, and not of
   their lines.
+- **Should the station limit the size of a new plan?** It doesn't, since rule 1 has no limit and
+  earlier builds keep to none. But an added task can copy the one before it, so a valid patch of
+  180 KB can stand for a plan of 600 MB. The station needs twice that much memory to check it, even
+  if it then refuses it. If it runs out, it keeps its old plan.
 
 ## Rules that must always hold
 1. The station gets exactly the new plan, even where the planners broke their own links.
@@ -19,9 +23,12 @@
 4. Circular links never cause a hang.
 5. A damaged patch, or one made for another plan, never gives the station a wrong plan, or costs it
    the one it has.
+6. A patch works between any two builds that have the same format byte. The predictions are a part
+   of the format.
 
 ## Other rules
 - Tasks are matched by name, so a renamed task is sent as one removed and one added.
+- A patch that would give two tasks one name is refused as damaged.
 - An added task with no link to go by is predicted to start at 0.
 - A link from a task to itself, or to a missing task, is kept in the text and predicts nothing.
 - A circle is cut at the link that closes it, where the leader's old start is used. That can cost a

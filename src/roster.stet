@@ -76,6 +76,11 @@ pub fn Edits.between(catalog: Catalog, before: Plan, after: Plan) -> Edits {
 // The texts that the edits spell out, which a Draft's tasks borrow.
 pub data Texts { preamble: List<u8>, reworded: List<List<u8>>, added: List<List<u8>> }
 
+// A few bytes of a patch can copy a whole wording, again and again. So a copy of more bytes than
+// this has to be a task with a name of its own before the next is made. Shorter ones can wait for
+// the draft, which saves reading them twice.
+const long_copy = 256
+
 // Returns none if the edits don't fit the plan.
 pub fn Edits.texts(self, before: Plan) -> Texts? {
   var texts = Texts { preamble: before.preamble, reworded: [], added: [] }
@@ -84,13 +89,27 @@ pub fn Edits.texts(self, before: Plan) -> Texts? {
     texts.reworded.push(try change.splice.apply(wording(try before.tasks.get(change.task))))
   }
 
+  var long_copies = Set<List<u8>>()
   for splice in @added {
     text =
       try splice.apply(if texts.added.last() is some(previous) { previous[..] } else { "".bytes })
+    if splice.front + splice.back > long_copy {
+      name = try name_in(text)
+      if long_copies.has(name) { return none }
+      long_copies.add(name)
+    }
+
     texts.added.push(text)
   }
 
   texts
+}
+
+// Returns none if the text isn't one task.
+fn name_in(text: [u8]) -> List<u8>? {
+  var catalog = Catalog.new()
+  task = try read_wording(edit catalog, text)
+  copy catalog.spelling(task.name)
 }
 
 // The new plan's tasks, before their starts are known. Those that were kept come first, in their
@@ -126,7 +145,18 @@ pub fn Edits.draft(
 
   if removals < @removed.size or rewordings < @reworded.size { return none }
   for text in texts.added { draft.tasks.push(try read_wording(edit catalog, text)) }
+  if has_repeated_name(catalog, draft.tasks) { return none }
   draft
+}
+
+fn has_repeated_name(catalog: Catalog, tasks: [Task]) -> Bool {
+  var is_taken = List.filled(catalog.name_count(), false)
+  for task in tasks {
+    if is_taken[task.name] { return true }
+    is_taken[task.name] = true
+  }
+
+  false
 }
 
 fn read_wording(edit catalog: Catalog, take text: [u8]) -> Task? {

@@ -44,6 +44,35 @@ test "edits that don't fit the plan are refused" {
     Edits { added: [replacing("")] },
     Edits { added: [replacing("no task")] },
     Edits { added: [replacing("a 0 1\nb 0 1\n")] },
+    Edits { added: [replacing("wake 0 1\n")] },
+    Edits { added: [replacing("a 0 1\n"), replacing("a 0 2\n")] },
+    Edits { reworded: [Rewording { task: 0, splice: replacing("eat 0 1\n") }] },
   )
   expect drafted(edits) is none
+}
+
+const long_task = "a 0 1 #" + "x".repeat(40_000) + "\n"
+
+// Adds the long task, and then copies of it that begin with each of these in place of its name.
+fn copies_named(names: [Text]) -> Edits {
+  copies = names.map(name => Splice { front: 0, back: long_task.size - 1, middle: name.bytes })
+  Edits { added: [replacing(long_task)] + copies }
+}
+
+// Spelled out, these would take 600 MB.
+test "long copies that can't be a plan are refused before they're spelled out" {
+  var catalog = Catalog.new()
+  before = catalog.read_plan(morning)
+  names = match each(0..3) {
+    0 => List<Text>.filled(15_000, "a")
+    1 => List.filled_by(15_000, at => "t{at % 3}")
+    else => List.filled_by(15_000, at => "not+a+name{at}")
+  }
+
+  expect copies_named(names).texts(before) is none
+}
+
+test "long copies with names of their own are accepted" {
+  text = drafted(copies_named(["b", "c"])) else panic("the edits fit")
+  expect text.ends_with(long_task + "b" + long_task[1..] + "c" + long_task[1..])
 }
