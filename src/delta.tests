@@ -1,7 +1,7 @@
 import random
 import ./forecast
 import ./moves { Move }
-import ./planner { Job, plan_text, random_jobs, schedule }
+import ./planner { Job, Manner, plan_text, random_jobs, schedule }
 import ./report
 import ./roster { Rewording, Splice }
 import ./timing { Correction, QueueChange }
@@ -116,6 +116,56 @@ test "a delay is the only correction, whatever it pushes" (seed: u32) {
   late = rng.below(jobs.size)
   delayed[late].not_before = schedule(jobs)[late] + 1 + rng.below(200)
   expect correction_count(jobs, delayed) == 1
+}
+
+// Checks that the patch works, and returns the name and the amount of each correction.
+fn corrections_between(jobs: [Job], was: [Int], now: [Int]) -> List<(Text, Int)> {
+  (old_text, new_text) = (planner.text_at(jobs, was), planner.text_at(jobs, now))
+  var found = List<(Text, Int)>()
+  rebuilt = apply_and_inspect(old_text, diff(old_text, new_text), (catalog, revision) => {
+    for correction in revision.patch.surprises.corrections {
+      name = catalog.spelling(revision.draft.tasks[correction.task].name)
+      found.push((name.utf8_lossy(), correction.amount))
+    }
+  })
+
+  expect rebuilt == new_text.bytes
+  found
+}
+
+test "one move is the only correction, with broken links and any habit" (seed: u32) {
+  var rng = random.new(seed)
+  jobs = random_jobs(edit rng, 20)
+  was = planner.careless_starts(edit rng, jobs)
+  (moved, start) = planner.random_move(edit rng, jobs, was)
+  for manner in Manner.all {
+    now = planner.replan(manner, jobs, was, moved, start)
+    expect corrections_between(jobs, was, now) == [("t{moved}", start - was[moved])]
+  }
+}
+
+test "each circle that a move disturbs costs at most one more correction" (seed: u32) {
+  var rng = random.new(seed), jobs = random_jobs(edit rng, 20)
+  circles = [(3, 5), (8, 12), (14, 17)]
+  for (first, end) in circles { planner.make_chain(edit jobs, first, end) }
+  was = planner.careless_starts(edit rng, jobs)
+  for (first, end) in circles { jobs[first].follows.push((end - 1, 0)) }
+
+  (moved, start) = planner.random_move(edit rng, jobs, was)
+  for manner in Manner.all {
+    now = planner.replan(manner, jobs, was, moved, start)
+    disturbed = circles.count(((first, end)) => now[first..end] != was[first..end])
+    expect 1 <= corrections_between(jobs, was, now).size <= 1 + disturbed
+  }
+}
+
+// The first line's link closes three circles. Each is cut elsewhere, at a link to that task.
+test "one stray link can close several circles, and each costs a correction" {
+  branches = List.filled_by(3, at => Job { id: 1 + at, duration: 5, follows: [(0, 0)] })
+  last = Job { id: 4, duration: 5, follows: [(1, 0), (2, 0), (3, 0)] }
+  jobs = [Job { id: 0, duration: 10, follows: [(4, 0)] }] + branches + [last]
+  expect corrections_between(jobs, [0, 10, 10, 10, 15], [7, 17, 17, 17, 22]).sorted()
+    == [("t1", 7), ("t2", 7), ("t3", 7)]
 }
 
 type Change = resize | remove | link | reassign | insert | postpone

@@ -56,9 +56,92 @@ pub fn line(job: Job, start: Int) -> Text {
   text + "\n"
 }
 
+pub fn plan_text(jobs: [Job]) -> Text { text_at(jobs, schedule(jobs)) }
+
 // The lines are in an order that has nothing to do with the links or the starts.
-pub fn plan_text(jobs: [Job]) -> Text {
-  starts = schedule(jobs)
+pub fn text_at(jobs: [Job], starts: [Int]) -> Text {
   places = List.filled_by(jobs.size, at => at).sorted_by(at => jobs[at].id * 37 % 101)
   places.map(at => line(jobs[at], starts[at])).join("")
+}
+
+// The rest revises a plan by hand, as planners do. Here a job's id is its position.
+
+// A follower may start `gap` after its leader starts.
+data Bond { leader: Int, gap: Int }
+
+// The previous job of each of this one's crew members.
+fn crew_leaders(jobs: [Job], at: Int) -> List<Int> {
+  jobs[at].crew.filter_map(member => jobs[..at].find_last_where(other => other.crew.has(member)))
+}
+
+fn bonds(jobs: [Job], at: Int) -> List<Bond> {
+  jobs[at].follows.map(((leader, lag)) => Bond { leader, gap: jobs[leader].duration + lag })
+    + jobs[at].joins.map(((leader, lag)) => Bond { leader, gap: lag })
+    + crew_leaders(jobs, at).map(leader => Bond { leader, gap: jobs[leader].duration })
+}
+
+fn earliest(list: [Bond], starts: [Int]) -> Int? {
+  list.map(bond => starts[bond.leader] + bond.gap).max()
+}
+
+// A job may overlap its crew's previous ones, but mustn't change places with them.
+fn in_turn(jobs: [Job], at: Int, starts: [Int], wanted: Int) -> Int {
+  crew_leaders(jobs, at).map(leader => starts[leader] + 1).max().map(first => max(first, wanted))
+    else wanted
+}
+
+// Some jobs start on time, some have slack, and some break their links.
+pub fn careless_starts(edit rng: random.Rng, jobs: [Job]) -> List<Int> {
+  var starts = List<Int>()
+  for at in 0..jobs.size {
+    error = if rng.chance(0.5) { 0 } else { rng.below(80) - 40 }
+    starts.push(in_turn(jobs, at, starts, (earliest(bonds(jobs, at), starts) else 0) + error))
+  }
+
+  starts
+}
+
+// Returns a job and another start for it, which may be earlier or later.
+pub fn random_move(edit rng: random.Rng, jobs: [Job], starts: [Int]) -> (Int, Int) {
+  at = rng.below(jobs.size)
+  start = in_turn(jobs, at, starts, starts[at] + rng.below(200) - 100)
+  (at, if start == starts[at] { start + 1 } else { start })
+}
+
+// Has each of these jobs follow the one before it, with no other link between any two of them.
+pub fn make_chain(edit jobs: [Job], first: Int, end: Int) {
+  for at in first + 1..end {
+    edit job = jobs[at]
+    job.follows = job.follows.filter(((id, _)) => id < first) + [(at - 1, 0)]
+    job.joins.retain(((id, _)) => id < first)
+    job.crew.clear()
+  }
+}
+
+pub type Manner = closes_gaps | never_pulls | keeps_slack
+
+// Moves one job, and goes over the others again and again until none has to move. A link that was
+// broken may stay as broken as it was.
+pub fn replan(manner: Manner, jobs: [Job], was: [Int], moved: Int, start: Int) -> List<Int> {
+  accepted = List.filled_by(jobs.size, at => {
+    bonds(jobs, at).map(bond => Bond { ..bond, gap: min(bond.gap, was[at] - was[bond.leader]) })
+  })
+
+  var now = copy was
+  now[moved] = start
+  loop {
+    previous = copy now
+    for at, list in accepted {
+      (some(could), some(can)) = (earliest(list, was), earliest(list, now)) else continue
+      if at == moved { continue }
+      slack = was[at] - could
+      now[at] = match manner {
+        :keeps_slack => can + slack
+        :closes_gaps if slack == 0 => can
+        else => max(can, was[at])
+      }
+    }
+
+    if now == previous { return now }
+  }
 }
