@@ -1,5 +1,7 @@
 // Turns a plan's links into a graph, and finds the order in which to walk it. A task is known here
 // by its position in the list of tasks.
+part proofs/links
+
 import ./forecast { Ready }
 import ./plan { Catalog, Name, Task, Time, max_time }
 
@@ -73,7 +75,18 @@ fn Graph.add(edit self, follower: Size, edge: Edge) {
   @ends[follower] += 1
 }
 
-fn Graph.edges_of(self, task: Size) -> [Edge] { @edges[@firsts[task]..@ends[task]] }
+pub spec fn Graph.task_count(self) -> Int { @firsts.size }
+
+spec fn Graph.links(self, task: Int) -> [Edge] {
+  (some(first), some(end)) = (@firsts.get(task), @ends.get(task)) else return []
+  if first <= end <= @edges.size { @edges[first..end] } else { [] }
+}
+
+fn Graph.edges_of(self, task: Size) -> [Edge] {
+  claim result == @links(task)
+
+  @edges[@firsts[task]..@ends[task]]
+}
 
 // The earliest start that all of a task's links allow, or none if it has none to go by.
 pub fn Graph.ready(self, task: Size, starts: [Time]) -> Ready? {
@@ -116,32 +129,90 @@ pub fn Graph.allow(edit self, overlaps: Overlaps, tasks: [Task]) {
   }
 }
 
+// Whether a group has the leaders of all its tasks.
+spec fn Graph.is_closed(self, group: [Size]) -> Bool {
+  every task in group {
+    every edge in @links(task) { group.has(edge.leader) }
+  }
+}
+
+// Whether a chain of links leads from `task` back to `other`, or they're the same task.
+spec fn Graph.waits_for(self, task: Size, other: Size) -> Bool {
+  opaque
+
+  every group: List<Size> {
+    if @is_closed(group) and group.has(task) { group.has(other) }
+  }
+}
+
+// Whether the list has each number below `count` just once, and no others.
+pub spec fn has_each_once(order: [Size], count: Int) -> Bool {
+  (every task in order { task < count }) and every task in 0..count { order.count_of(task) == 1 }
+}
+
+// Whether each task comes after all its leaders, apart from any that's in a circle with it.
+spec fn Graph.puts_leaders_first(self, order: [Size]) -> Bool {
+  every at, task in order {
+    every edge in @links(task) {
+      order[..at].has(edge.leader) or @waits_for(edge.leader, task)
+    }
+  }
+}
+
 type Step = enter(Size) | leave(Size)
 
-// Returns every task once, each after its leaders. A circle is cut at the link that closes it. The
-// search keeps its own stack, since a chain can be as long as the plan.
+// A circle is cut at the link that closes it. The search keeps its own stack, since a chain can be
+// as long as the plan.
 pub fn Graph.dependency_order(self) -> List<Size> {
   claim terminates
+  claim has_each_once(result, @task_count())
+  claim @puts_leaders_first(result)
 
   var order = List<Size>(), steps = List<Step>()
   var is_entered = List.filled(@firsts.size, false)
   for root in 0..@firsts.size {
+    invariant steps.is_empty() and is_entered.size == @firsts.size
+    invariant is_tallied(order, steps, is_entered) and @puts_leaders_first(order)
+    invariant every task in 0..root { is_entered[task] }
+
     steps.push(:enter(root))
     loop {
+      invariant is_entered.size == @firsts.size
+      invariant @is_searching(order, steps, is_entered)
+      invariant every task in 0..root { is_entered[task] }
+      invariant is_entered[root] or steps == [Step.enter(root)]
       decreases (is_entered.count(entered => not entered), steps.size)
 
+      spec was_entered = is_entered
       match steps.pop() else break {
-        :leave(task) => order.push(task)
+        :leave(task) => {
+          proof leaving(self, order, steps, is_entered, task)
+          order.push(task)
+        }
         :enter(task) => if not is_entered[task] {
           is_entered[task] = true
+          spec below = steps
           steps.push(:leave(task))
-          for edge in @edges_of(task) {
-            if not is_entered[edge.leader] { steps.push(:enter(edge.leader)) }
-          }
+          @push_leaders(task, is_entered, edit steps)
+          proof entering(self, order, below, was_entered, task, steps[below.size + 1..])
+        } else {
+          proof skipping(self, order, steps, is_entered, task)
         }
       }
     }
   }
 
   order
+}
+
+fn Graph.push_leaders(self, task: Size, is_entered: [Bool], edit steps: List<Step>) {
+  claim (old steps).is_prefix_of(steps)
+  claim enters_leaders(steps[old steps.size..], @links(task), is_entered)
+
+  for at, edge in @edges_of(task) {
+    invariant (old steps).is_prefix_of(steps)
+    invariant enters_leaders(steps[old steps.size..], @links(task)[..at], is_entered)
+
+    if not is_entered[edge.leader] { steps.push(:enter(edge.leader)) }
+  }
 }

@@ -1,0 +1,116 @@
+// What stays true during the search in `dependency_order`, with a lemma for each kind of step.
+part of links
+
+spec fn Step.task(self) -> Size {
+  match self {
+    :enter(task) | :leave(task) => task
+  }
+}
+
+// A task that has been entered is either in the order or waiting to be left, and just once.
+spec fn is_tallied(order: [Size], steps: [Step], is_entered: [Bool]) -> Bool {
+  (every task in order { task < is_entered.size })
+    and (every step in steps { step is :enter(_) or step.task() < is_entered.size })
+    and every task, entered in is_entered {
+      order.count_of(task) + steps.count(step => step is :leave(left) and left == task)
+        == Int(entered)
+    }
+}
+
+// A task that hasn't been left waits for all those above it on the stack.
+spec fn Graph.is_chain(self, steps: [Step]) -> Bool {
+  every upper in 0..steps.size {
+    every lower in 0..upper {
+      if steps[lower] is :leave(task) { @waits_for(task, steps[upper].task()) }
+    }
+  }
+}
+
+// Each of a task's leaders will have been entered by the time that it's left.
+spec fn Graph.covers_leaders(self, steps: [Step], is_entered: [Bool]) -> Bool {
+  every at, step in steps {
+    if step is :leave(task) {
+      every edge in @links(task) {
+        is_entered.get(edge.leader) == true
+          or any later in at + 1..steps.size { steps[later] == :enter(edge.leader) }
+      }
+    }
+  }
+}
+
+spec fn enters_leaders(steps: [Step], edges: [Edge], is_entered: [Bool]) -> Bool {
+  (every step in steps {
+    any edge in edges { step == :enter(edge.leader) }
+  })
+    and every edge in edges {
+      is_entered.get(edge.leader) == true or steps.has(:enter(edge.leader))
+    }
+}
+
+spec fn Graph.is_searching(self, order: [Size], steps: [Step], is_entered: [Bool]) -> Bool {
+  is_tallied(order, steps, is_entered)
+    and @puts_leaders_first(order)
+    and @is_chain(steps)
+    and @covers_leaders(steps, is_entered)
+}
+
+proof fn waits_for_leaders(graph: Graph, follower: Size, task: Size) {
+  require graph.waits_for(follower, task)
+  claim every edge in graph.links(task) { graph.waits_for(follower, edge.leader) }
+}
+
+proof fn waits_for_itself(graph: Graph, task: Size) { claim graph.waits_for(task, task) }
+
+proof fn leaving(graph: Graph, order: [Size], steps: [Step], is_entered: [Bool], task: Size) {
+  require graph.is_searching(order, steps + [:leave(task)], is_entered)
+  claim graph.is_searching(order + [task], steps, is_entered)
+
+  waits_for_itself(graph, task)
+  stack = steps + [Step.leave(task)]
+  prove stack[steps.size] == :leave(task)
+  prove every at in 0..steps.size { stack[at] == steps[at] }
+  prove every edge in graph.links(task) { is_entered.get(edge.leader) == true }
+  prove every edge in graph.links(task) {
+    order.has(edge.leader) or graph.waits_for(edge.leader, task)
+  }
+}
+
+proof fn skipping(graph: Graph, order: [Size], steps: [Step], is_entered: [Bool], task: Size) {
+  require graph.is_searching(order, steps + [:enter(task)], is_entered),
+    is_entered.get(task) == true
+  claim graph.is_searching(order, steps, is_entered)
+
+  stack = steps + [Step.enter(task)]
+  prove every at in 0..steps.size { stack[at] == steps[at] }
+}
+
+proof fn entering(
+  graph: Graph,
+  order: [Size],
+  steps: [Step],
+  is_entered: [Bool],
+  task: Size,
+  leaders: [Step],
+) {
+  require graph.is_searching(order, steps + [:enter(task)], is_entered),
+    is_entered.get(task) == false
+  require enters_leaders(leaders, graph.links(task), is_entered.with_item_at(task, true))
+  claim graph.is_searching(
+    order,
+    steps + [:leave(task)] + leaders,
+    is_entered.with_item_at(task, true),
+  )
+
+  stack = steps + [Step.enter(task)]
+  prove stack[steps.size] == :enter(task)
+  prove every at in 0..steps.size { stack[at] == steps[at] }
+  waits_for_itself(graph, task)
+  waits_for_leaders(graph, task, task)
+  prove every step in steps {
+    if step is :leave(follower) {
+      every edge in graph.links(task) { graph.waits_for(follower, edge.leader) }
+    }
+  } by {
+    waits_for_leaders(graph, step.task(), task)
+  }
+}
