@@ -3,30 +3,43 @@
 part proofs/links
 
 import ./forecast { Ready }
+import ./moves { has_no_repeats }
 import ./plan { Catalog, Name, Task, Time, max_time }
 
 // Each crew member's tasks, in the order that they do them. A patch knows a member by their
 // position here, which follows their first mention, since a Name can differ between sender and
 // receiver.
-pub type Queues = Map<Name, List<Size>>
+pub type Queues = List<List<Size>>
+
+// `members` has the position of each member's queue.
+pub data Crew { members: Map<Name, Size>, queues: Queues }
 
 // The queues are left in the order of the list.
-pub fn crew_queues(catalog: Catalog, tasks: [Task]) -> Queues {
-  var queues: Queues = Map()
+pub fn Crew.of(catalog: Catalog, tasks: [Task]) -> Crew {
+  claim every queue in result.queues { has_no_repeats(queue) }
+
+  var members = Map<Name, Size>(), queues: Queues = []
   for position, task in tasks {
+    invariant every queue in queues { rises_below(queue, position) }
+
     for link in catalog.links_of(task) {
+      invariant every queue in queues { rises_below(queue, position + 1) }
+
       if link.kind != :crew { continue }
-      edit queue = queues.get_or_insert(link.target, [])
-      if queue.last() != position { queue.push(position) }
+      member = members.get_or_insert(link.target, queues.size)
+      if member == queues.size { queues.push([]) }
+      if queues[member].last() != position { queues[member].push(position) }
     }
   }
 
-  queues
+  Crew { members, queues }
 }
 
 // Sorts a queue by start. Of two tasks that start together the shorter comes first, so that one
 // that takes no time isn't seen to overlap the other.
 pub fn sort_queue(edit queue: [Size], tasks: [Task], starts: [Time]) {
+  claim is_permutation(queue, old queue)
+
   if queue.is_sorted_by(task => (starts[task], tasks[task].duration)) { return }
   queue.sort_by(task => (starts[task], tasks[task].duration))
 }
@@ -60,7 +73,7 @@ pub fn Graph.new(catalog: Catalog, tasks: [Task], queues: Queues) -> Graph {
     }
   }
 
-  for _, queue in queues {
+  for queue in queues {
     for place in 1..queue.size {
       leader = queue[place - 1]
       graph.add(queue[place], Edge { leader, offset: tasks[leader].duration })

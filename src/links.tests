@@ -2,8 +2,8 @@ fn graph_of(text: Str) -> (Graph, List<Time>) {
   var catalog = Catalog.new()
   tasks = catalog.read_plan(text).tasks
   starts = tasks.map(task => task.start)
-  var queues = crew_queues(catalog, tasks)
-  for _, edit queue in queues { sort_queue(edit queue, tasks, starts) }
+  var queues = Crew.of(catalog, tasks).queues
+  for edit queue in queues { sort_queue(edit queue, tasks, starts) }
   (Graph.new(catalog, tasks, queues), starts)
 }
 

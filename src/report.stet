@@ -1,7 +1,7 @@
 // Says in words what a patch holds, so that a planner can see what it's paying for.
 import printf
 import ./delta { Refusal, Revision }
-import ./links
+import ./links { Crew }
 import ./plan { Catalog, Name }
 
 pub fn explain(old_text: [u8], bytes: [u8]) -> Text fails Refusal {
@@ -34,11 +34,11 @@ fn describe_edits(catalog: Catalog, revision: Revision) -> Text {
 
 fn describe_surprises(catalog: Catalog, revision: Revision) -> Text {
   surprises = revision.patch.surprises
-  queues = links.crew_queues(catalog, revision.draft.tasks)
+  members = Crew.of(catalog, revision.draft.tasks).members
   var text = ""
   for change in surprises.queues {
     count = change.moves.sum(move => Int(move.count)).with_noun("task", "tasks")
-    text.add("placed {count} in the order for {shown(catalog, queues.key_at(change.member))}\n")
+    text.add("placed {count} in the order for {shown(catalog, members.key_at(change.member))}\n")
   }
 
   for correction in surprises.corrections {

@@ -1,8 +1,8 @@
 // Works out the new plan's starts from the old plan and the surprises. Sender and receiver take the
 // same walk, so they make the same predictions. A task is known here by its position in the draft.
 import ./forecast { Habit, Past, Ready, predict }
-import ./links { Graph, Overlaps, Queues }
-import ./moves { Move }
+import ./links { Crew, Graph, Overlaps, Queues }
+import ./moves { Move, has_no_repeats }
 import ./plan { Catalog, Task, Time }
 import ./roster { Draft }
 
@@ -28,9 +28,11 @@ type Baseline {
 }
 
 fn Baseline.new(catalog: Catalog, before: [Task], draft: Draft) -> Baseline {
+  claim every queue in result.queues { has_no_repeats(queue) }
+
   old_starts = before.map(task => task.start)
-  var old_queues = links.crew_queues(catalog, before)
-  for _, edit queue in old_queues { links.sort_queue(edit queue, before, old_starts) }
+  var old_queues = Crew.of(catalog, before).queues
+  for edit queue in old_queues { links.sort_queue(edit queue, before, old_starts) }
   old_graph = Graph.new(catalog, before, old_queues)
   pasts = draft.origins.map(origin => {
     start = old_starts[origin]
@@ -39,13 +41,71 @@ fn Baseline.new(catalog: Catalog, before: [Task], draft: Draft) -> Baseline {
 
   var starts = pasts.map(past => past.start)
   starts.grow_to(draft.tasks.size, 0)
-  var queues = links.crew_queues(catalog, draft.tasks)
-  for _, edit queue in queues {
+  var queues = Crew.of(catalog, draft.tasks).queues
+  for edit queue in queues {
+    invariant every each in queues { has_no_repeats(each) }
+
     kept = queue.partition_point(task => task < pasts.size)
+    spec listed = queue
     links.sort_queue(edit queue[..kept], draft.tasks, starts)
+    prove is_permutation(queue, listed)
+    proof permutation_distinct(queue, listed, task => task)
   }
 
   Baseline { pasts, starts, queues, overlaps: old_graph.overlaps(before, old_starts) }
+}
+
+// Whether the changes, of which a member has at most one, turn the first queues into the second.
+spec fn lead_to(changes: [QueueChange], before: [List<Size>], after: [List<Size>]) -> Bool {
+  before.size == after.size
+    and (every later, change in changes {
+      change.member < before.size
+        and moves.turns_into(change.moves, before[change.member], after[change.member])
+        and every at in 0..later { changes[at].member < change.member }
+    })
+    and every member, queue in before {
+      queue == after[member] or any change in changes { change.member == member }
+    }
+}
+
+// Puts the queues in the order of the `actual` starts, and returns what that changed.
+fn sort_queues(edit queues: Queues, tasks: [Task], actual: [Time]) -> List<QueueChange> {
+  proved require every queue in queues { has_no_repeats(queue) }
+  claim lead_to(result, old queues, queues)
+
+  var changes = List<QueueChange>(), scratch = List<Size>.filled(actual.size, 0)
+  for member in 0..queues.size {
+    invariant lead_to(changes, old queues, queues)
+      and every change in changes { change.member < member }
+    invariant every at in member..queues.size { queues[at] == (old queues)[at] }
+
+    edit queue = queues[member]
+    expected = copy queue
+    links.sort_queue(edit queue, tasks, actual)
+    if queue != expected {
+      changes.push(QueueChange { member, moves: moves.between(expected, queue, edit scratch) })
+    }
+  }
+
+  changes
+}
+
+// Returns false if the changes don't fit.
+fn change_queues(edit queues: Queues, changes: [QueueChange]) -> Bool {
+  claim every sorted: Queues {
+    if lead_to(changes, old queues, sorted) { result and queues == sorted }
+  }
+
+  for at, change in changes {
+    invariant every sorted: Queues {
+      if lead_to(changes, old queues, sorted) { lead_to(changes[at..], queues, sorted) }
+    }
+
+    if change.member >= queues.size { return false }
+    queues[change.member] = moves.apply(queues[change.member], change.moves) else return false
+  }
+
+  true
 }
 
 // The new plan's graph, once the queues are in their new order.
@@ -64,18 +124,8 @@ fn walk<E>(graph: Graph, edit starts: [Time], settle: fn(Size, Ready?) -> Time f
 
 // Returns what the receiver has to be told, to arrive at the `actual` starts of the draft's tasks.
 pub fn Surprises.find(catalog: Catalog, before: [Task], draft: Draft, actual: [Time]) -> Surprises {
-  var baseline = Baseline.new(catalog, before, draft), surprises = Surprises {}
-  var scratch = List<Size>.filled(actual.size, 0)
-  for member in 0..baseline.queues.size {
-    edit queue = baseline.queues.value_at(member)
-    expected = copy queue
-    links.sort_queue(edit queue, draft.tasks, actual)
-    changes = moves.between(expected, queue, edit scratch)
-    if not changes.is_empty() {
-      surprises.queues.push(QueueChange { member, moves: changes })
-    }
-  }
-
+  var baseline = Baseline.new(catalog, before, draft)
+  var surprises = Surprises { queues: sort_queues(edit baseline.queues, draft.tasks, actual) }
   var readies = List<Ready?>.filled(actual.size, none)
   graph = baseline.graph(catalog, draft)
   walk(graph, edit baseline.starts, (task, ready) => {
@@ -135,11 +185,7 @@ type OutOfRange {}
 // Returns the start of each of the draft's tasks, or none if the surprises don't fit it.
 pub fn Surprises.starts(self, catalog: Catalog, before: [Task], draft: Draft) -> List<Time>? {
   var baseline = Baseline.new(catalog, before, draft)
-  for change in @queues {
-    if change.member >= baseline.queues.size { return none }
-    edit queue = baseline.queues.value_at(change.member)
-    queue = try moves.apply(queue, change.moves)
-  }
+  if not change_queues(edit baseline.queues, @queues) { return none }
 
   var amounts = List.filled(draft.tasks.size, 0)
   for correction in @corrections {

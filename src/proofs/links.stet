@@ -1,5 +1,12 @@
-// What stays true during the search in `dependency_order`, with a lemma for each kind of step.
+// Proofs for links.stet. Most say what stays true during the search in `dependency_order`, with a
+// lemma for each kind of step.
 part of links
+
+spec fn rises_below(queue: [Size], limit: Int) -> Bool {
+  every later, task in queue {
+    task < limit and every at in 0..later { queue[at] < task }
+  }
+}
 
 spec fn Step.task(self) -> Size {
   match self {
