@@ -4,7 +4,8 @@ import ./moves { Move }
 import ./planner { Job, Manner, plan_text, random_jobs, schedule }
 import ./report
 import ./roster { Rewording, Splice }
-import ./timing { Correction, QueueChange }
+import ./timing { QueueChange }
+import ./walk { Correction }
 
 // Plans made of these have repeated, circular, broken and dangling links, and ties.
 type Few = Int where 0 <= it < 6

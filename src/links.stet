@@ -54,6 +54,8 @@ pub type Graph { edges: List<Edge>, firsts: List<Size>, ends: List<Size> }
 
 // A link from a task to itself, or to one that isn't in the list, is ignored.
 pub fn Graph.new(catalog: Catalog, tasks: [Task], queues: Queues) -> Graph {
+  claim result.task_count() == tasks.size
+
   var firsts = List<Size>(), room: Size = 0
   for task in tasks {
     firsts.push(room)
@@ -102,12 +104,29 @@ fn Graph.edges_of(self, task: Size) -> [Edge] {
 }
 
 // The earliest start that all of a task's links allow, or none if it has none to go by.
+pub spec fn Graph.ready_time(self, task: Int, starts: [Time]) -> Ready? {
+  earliest_start(@links(task), starts)
+}
+
+spec fn earliest_start(edges: [Edge], starts: [Time]) -> Ready? {
+  edge = edges.last() else return none
+  allowed: Ready = (starts.get(edge.leader) else 0) + edge.offset
+  max(earliest_start(edges[..edges.size - 1], starts) else allowed, allowed)
+}
+
 pub fn Graph.ready(self, task: Size, starts: [Time]) -> Ready? {
+  claim result == @ready_time(task, starts)
+
   edges = @edges_of(task)
   if edges.is_empty() { return none }
 
   var latest: Ready = -5 * max_time
-  for edge in edges { latest = max(latest, starts[edge.leader] + edge.offset) }
+  for at, edge in edges {
+    invariant latest == (earliest_start(edges[..at], starts) else (-5 * max_time))
+
+    latest = max(latest, starts[edge.leader] + edge.offset)
+  }
+
   latest
 }
 
@@ -132,6 +151,8 @@ pub fn Graph.overlaps(self, tasks: [Task], starts: [Time]) -> Overlaps {
 // Loosens each broken link by the overlap that the planners have already accepted. It then pushes
 // and pulls like any other, and doesn't hide the follower's other links.
 pub fn Graph.allow(edit self, overlaps: Overlaps, tasks: [Task]) {
+  claim @task_count() == old @task_count()
+
   if overlaps.is_empty() { return }
   for follower, task in tasks {
     for edit edge in @edges[@firsts[follower]..@ends[follower]] {
@@ -158,13 +179,17 @@ spec fn Graph.waits_for(self, task: Size, other: Size) -> Bool {
   }
 }
 
+pub spec fn Graph.is_in_circle(self, task: Size) -> Bool {
+  any edge in @links(task) { @waits_for(edge.leader, task) }
+}
+
 // Whether the list has each number below `count` just once, and no others.
 pub spec fn has_each_once(order: [Size], count: Int) -> Bool {
   (every task in order { task < count }) and every task in 0..count { order.count_of(task) == 1 }
 }
 
 // Whether each task comes after all its leaders, apart from any that's in a circle with it.
-spec fn Graph.puts_leaders_first(self, order: [Size]) -> Bool {
+pub spec fn Graph.puts_leaders_first(self, order: [Size]) -> Bool {
   every at, task in order {
     every edge in @links(task) {
       order[..at].has(edge.leader) or @waits_for(edge.leader, task)

@@ -20,7 +20,8 @@ import ./forecast { Habit }
 import ./lines { Order, Sorting }
 import ./moves { Move }
 import ./roster { Edits, Rewording, Splice }
-import ./timing { Correction, QueueChange, Surprises }
+import ./timing { QueueChange, Surprises }
+import ./walk { Correction }
 
 const format: u8 = 0xc5
 

@@ -1,16 +1,14 @@
 // Works out the new plan's starts from the old plan and the surprises. Sender and receiver take the
 // same walk, so they make the same predictions. A task is known here by its position in the draft.
-import ./forecast { Habit, Past, Ready, predict }
+import ./forecast { Habit, Past }
 import ./links { Crew, Graph, Overlaps, Queues }
 import ./moves { Move, has_no_repeats }
 import ./plan { Catalog, Task, Time }
 import ./roster { Draft }
+import ./walk { Correction, Walk }
 
 // A crew member does their tasks in another order, or has a new one that isn't their last.
 pub data QueueChange { member: Size, moves: List<Move> }
-
-// A task starts `amount` later than predicted.
-pub data Correction { task: Size, amount: Int } where amount != 0
 
 // Both lists are rising, by member and by task.
 pub data Surprises {
@@ -28,6 +26,7 @@ type Baseline {
 }
 
 fn Baseline.new(catalog: Catalog, before: [Task], draft: Draft) -> Baseline {
+  claim result.starts.size == draft.tasks.size
   claim every queue in result.queues { has_no_repeats(queue) }
 
   old_starts = before.map(task => task.start)
@@ -39,8 +38,7 @@ fn Baseline.new(catalog: Catalog, before: [Task], draft: Draft) -> Baseline {
     Past { start, ready: old_graph.ready(origin, old_starts).map(ready => Time(min(ready, start))) }
   })
 
-  var starts = pasts.map(past => past.start)
-  starts.grow_to(draft.tasks.size, 0)
+  starts = List<Time>.filled_by(draft.tasks.size, task => pasts.get(task)?.start else 0)
   var queues = Crew.of(catalog, draft.tasks).queues
   for edit queue in queues {
     invariant every each in queues { has_no_repeats(each) }
@@ -108,99 +106,42 @@ fn change_queues(edit queues: Queues, changes: [QueueChange]) -> Bool {
   true
 }
 
-// The new plan's graph, once the queues are in their new order.
-fn Baseline.graph(self, catalog: Catalog, draft: Draft) -> Graph {
+// The walk through the new plan, once the queues are in their new order.
+fn Baseline.walk(take self, catalog: Catalog, draft: Draft) -> Walk {
+  proved require @starts.size == draft.tasks.size
+  claim result.task_count() == draft.tasks.size
+
   var graph = Graph.new(catalog, draft.tasks, @queues)
   graph.allow(@overlaps, draft.tasks)
-  graph
-}
-
-// Visits each task once, in dependency order, and gives it the start that `settle` returns for its
-// ready time. Where a circle was cut, the leader hasn't been visited yet and still has its old
-// start, so a circle that nothing disturbed stays where it is.
-fn walk<E>(graph: Graph, edit starts: [Time], settle: fn(Size, Ready?) -> Time fails E) {
-  for task in graph.dependency_order() { starts[task] = settle(task, graph.ready(task, starts)) }
+  Walk.new(graph, take @pasts, take @starts)
 }
 
 // Returns what the receiver has to be told, to arrive at the `actual` starts of the draft's tasks.
 pub fn Surprises.find(catalog: Catalog, before: [Task], draft: Draft, actual: [Time]) -> Surprises {
+  require actual.size == draft.tasks.size
+
+  // The receiver arrives at just those starts.
+  claim if result.starts(catalog, before, draft) returns starts { starts == actual }
+
+  // On the receiver's walk, only surprises are corrected.
+  claim if result.walk(catalog, before, draft) returns received {
+    received is some(walk) and walk.needs(result.habit, result.corrections, actual)
+  }
+
   var baseline = Baseline.new(catalog, before, draft)
-  var surprises = Surprises { queues: sort_queues(edit baseline.queues, draft.tasks, actual) }
-  var readies = List<Ready?>.filled(actual.size, none)
-  graph = baseline.graph(catalog, draft)
-  walk(graph, edit baseline.starts, (task, ready) => {
-    readies[task] = ready
-    actual[task]
-  })
-
-  (surprises.habit, surprises.corrections) = fit(baseline.pasts, readies, actual)
-  surprises
+  queues = sort_queues(edit baseline.queues, draft.tasks, actual)
+  (habit, corrections) = baseline.walk(catalog, draft).correct(actual)
+  Surprises { queues, habit, corrections }
 }
 
-// Returns the habit that leaves the fewest surprises, and the corrections for those.
-fn fit(pasts: [Past], readies: [Ready?], actual: [Time]) -> (Habit, List<Correction>) {
-  require readies.size == actual.size
-
-  var best = Habit.push_and_pull, fewest = corrections_for(best, pasts, readies, actual)
-  for habit in [Habit.push_only, :keep_slack] {
-    corrections = corrections_for(habit, pasts, readies, actual)
-    if corrections.size < fewest.size { (best, fewest) = (habit, corrections) }
-  }
-
-  (best, fewest)
+// Returns the receiver's walk, or none if the changes to the queues don't fit the draft.
+pub fn Surprises.walk(self, catalog: Catalog, before: [Task], draft: Draft) -> Walk? {
+  var baseline = Baseline.new(catalog, before, draft)
+  if not change_queues(edit baseline.queues, @queues) { return none }
+  baseline.walk(catalog, draft)
 }
-
-fn corrections_for(
-  habit: Habit,
-  pasts: [Past],
-  readies: [Ready?],
-  actual: [Time],
-) -> List<Correction> {
-  require readies.size == actual.size
-
-  // A task that lands where it's predicted has no correction, since an amount is never 0.
-  claim every correction in result {
-    correction.task < actual.size
-      and predict(habit, pasts.get(correction.task), readies[correction.task]) + correction.amount
-        == actual[correction.task]
-  }
-
-  // Every other task has one.
-  claim every task, start in actual {
-    predict(habit, pasts.get(task), readies[task]) == start
-      or result.any(correction => correction.task == task)
-  }
-
-  var corrections = List<Correction>()
-  for task, start in actual {
-    amount = start - predict(habit, pasts.get(task), readies[task])
-    if amount != 0 { corrections.push(Correction { task, amount }) }
-  }
-
-  corrections
-}
-
-type OutOfRange {}
 
 // Returns the start of each of the draft's tasks, or none if the surprises don't fit it.
 pub fn Surprises.starts(self, catalog: Catalog, before: [Task], draft: Draft) -> List<Time>? {
-  var baseline = Baseline.new(catalog, before, draft)
-  if not change_queues(edit baseline.queues, @queues) { return none }
-
-  var amounts = List.filled(draft.tasks.size, 0)
-  for correction in @corrections {
-    if correction.task >= amounts.size { return none }
-    amounts[correction.task] = correction.amount
-  }
-
-  graph = baseline.graph(catalog, draft)
-  walk(graph, edit baseline.starts, (task, ready) => {
-    start = amounts[task].checked_add(predict(@habit, baseline.pasts.get(task), ready))
-      else fail OutOfRange {}
-    Time.of(start) else fail OutOfRange {}
-  }) catch OutOfRange(_) {
-    return none
-  }
-
-  take baseline.starts
+  (try @walk(catalog, before, draft)).follow(@habit, @corrections)
 }

@@ -121,3 +121,25 @@ proof fn entering(
     waits_for_leaders(graph, step.task(), task)
   }
 }
+
+// Outside a circle, a task's ready time only depends on the starts of those that come before it.
+pub proof fn only_earlier_starts_matter(
+  graph: Graph,
+  order: [Size],
+  step: Int,
+  known: [Time],
+  actual: [Time],
+) {
+  require graph.puts_leaders_first(order), 0 <= step < order.size
+  require every task in order[..step] { known.get(task) == actual.get(task) }
+  claim graph.is_in_circle(order[step])
+    or graph.ready_time(order[step], known) == graph.ready_time(order[step], actual)
+
+  only_leaders_matter(graph.links(order[step]), known, actual)
+}
+
+proof fn only_leaders_matter(edges: [Edge], known: [Time], actual: [Time]) {
+  claim if every edge in edges { known.get(edge.leader) == actual.get(edge.leader) } {
+    earliest_start(edges, known) == earliest_start(edges, actual)
+  }
+}

@@ -1,0 +1,182 @@
+// The walk through the new plan, which visits each task once, in dependency order. The sender takes
+// it to find the corrections, and the receiver to follow them.
+//
+// Where a circle was cut, the leader hasn't been visited yet and still has its old start, so a
+// circle that nothing disturbed stays where it is.
+part proofs/walk
+
+import ./forecast { Habit, Past, Ready, predict }
+import ./links { Graph, has_each_once }
+import ./plan { Time }
+
+// A task starts `amount` later than predicted.
+pub data Correction { task: Size, amount: Int } where amount != 0
+
+pub type Walk {
+  graph: Graph,
+  order: List<Size>,
+  pasts: List<Past>,   // Only the kept tasks have one.
+  starts: List<Time>,  // The old starts, and 0 for each added task.
+}
+  claim has_each_once(@order, @starts.size) and @graph.puts_leaders_first(@order)
+
+pub fn Walk.new(take graph: Graph, take pasts: List<Past>, take starts: List<Time>) -> Walk {
+  proved require graph.task_count() == starts.size
+  claim result.task_count() == starts.size
+
+  order = graph.dependency_order()
+  Walk { graph, order, pasts, starts }
+}
+
+pub spec fn Walk.task_count(self) -> Int { @starts.size }
+
+// Whether a task is in a circle, or starts anywhere but where its leaders' actual starts predict.
+spec fn Walk.is_surprise(self, habit: Habit, task: Size, actual: [Time]) -> Bool {
+  @graph.is_in_circle(task)
+    or predict(habit, @pasts.get(task), @graph.ready_time(task, actual)) != actual.get(task)
+}
+
+// Only surprises are corrected, and there are no more corrections than any habit has surprises.
+pub spec fn Walk.needs(self, habit: Habit, corrections: [Correction], actual: [Time]) -> Bool {
+  (every correction in corrections { @is_surprise(habit, correction.task, actual) })
+    and every other: Habit {
+      corrections.size <= tasks_below(actual.size).count(task => @is_surprise(other, task, actual))
+    }
+}
+
+spec fn tasks_below(count: Size) -> List<Size> { List<Size>.filled_by(count, task => task) }
+
+// Whether these lead to the `actual` starts. What that means is settled by the claim of `follow`.
+pub spec fn Walk.leads_to(self, habit: Habit, corrections: [Correction], actual: [Time]) -> Bool {
+  opaque
+
+  any readies: List<Ready?> {
+    @finds(readies, actual, @order.size) and corrects(corrections, habit, @pasts, readies, actual)
+  }
+}
+
+// Returns the habit that leaves the fewest surprises, and the corrections for those.
+pub fn Walk.correct(self, actual: [Time]) -> (Habit, List<Correction>) {
+  require actual.size == @starts.size
+  claim @leads_to(result.0, result.1, actual)
+  claim @needs(result.0, result.1, actual)
+
+  var starts = copy @starts, readies = List<Ready?>.filled(actual.size, none)
+  for step, task in @order {
+    invariant starts == @known(step, actual) and @finds(readies, actual, step)
+
+    proof visited_once(self, step)
+    readies[task] = @graph.ready(task, starts)
+    starts[task] = actual[task]
+  }
+
+  (habit, corrections) = fit(@pasts, readies, actual)
+  proof misses_are_surprises(self, readies, actual)
+  (habit, corrections)
+}
+
+// Whether just the tasks that miss their prediction have a correction, of the right amount.
+spec fn corrects(
+  corrections: [Correction],
+  habit: Habit,
+  pasts: [Past],
+  readies: [Ready?],
+  actual: [Time],
+) -> Bool {
+  readies.size == actual.size
+    // A task that lands where it's predicted has no correction, since an amount is never 0.
+    and (every correction in corrections {
+      correction.task < actual.size
+        and predict(habit, pasts.get(correction.task), readies[correction.task]) + correction.amount
+          == actual[correction.task]
+    })
+    // Every other task has one.
+    and every task, start in actual {
+      predict(habit, pasts.get(task), readies[task]) == start
+        or corrections.any(correction => correction.task == task)
+    }
+}
+
+spec fn misses(habit: Habit, pasts: [Past], readies: [Ready?], actual: [Time], task: Size) -> Bool {
+  predict(habit, pasts.get(task), readies.get(task) else none) != actual.get(task)
+}
+
+fn fit(pasts: [Past], readies: [Ready?], actual: [Time]) -> (Habit, List<Correction>) {
+  require readies.size == actual.size
+  claim corrects(result.1, result.0, pasts, readies, actual)
+  claim every habit: Habit {
+    result.1.size
+      <= tasks_below(actual.size).count(task => misses(habit, pasts, readies, actual, task))
+  }
+
+  var best = Habit.push_and_pull, fewest = corrections_for(best, pasts, readies, actual)
+  for habit in [Habit.push_only, :keep_slack] {
+    corrections = corrections_for(habit, pasts, readies, actual)
+    if corrections.size < fewest.size { (best, fewest) = (habit, corrections) }
+  }
+
+  (best, fewest)
+}
+
+fn corrections_for(
+  habit: Habit,
+  pasts: [Past],
+  readies: [Ready?],
+  actual: [Time],
+) -> List<Correction> {
+  require readies.size == actual.size
+  claim corrects(result, habit, pasts, readies, actual)
+  claim result.size
+    == tasks_below(actual.size).count(task => misses(habit, pasts, readies, actual, task))
+
+  var corrections = List<Correction>()
+  for task, start in actual {
+    invariant corrects(corrections, habit, pasts, readies[..task], actual[..task])
+    invariant corrections.size
+      == tasks_below(actual.size)[..task].count(each => misses(habit, pasts, readies, actual, each))
+
+    amount = start - predict(habit, pasts.get(task), readies[task])
+    if amount != 0 { corrections.push(Correction { task, amount }) }
+  }
+
+  corrections
+}
+
+// Returns each task's start, or none if the corrections don't fit.
+pub fn Walk.follow(self, habit: Habit, corrections: [Correction]) -> List<Time>? {
+  claim every actual: List<Time> {
+    if @leads_to(habit, corrections, actual) { result == actual }
+  }
+
+  amounts = try amounts_by_task(corrections, @starts.size)
+  var starts = copy @starts
+  for step, task in @order {
+    invariant starts.size == @starts.size
+    invariant every actual: List<Time> {
+      if @leads_to(habit, corrections, actual) { starts == @known(step, actual) }
+    }
+
+    proof amount_is_right(self, habit, corrections, amounts, step)
+    prediction = predict(habit, @pasts.get(task), @graph.ready(task, starts))
+    starts[task] = try Time.of(try amounts[task].checked_add(prediction))
+  }
+
+  proof all_is_known_at_the_end(self)
+  starts
+}
+
+// Returns none if a correction is for a task that isn't there.
+fn amounts_by_task(corrections: [Correction], count: Size) -> List<Int>? {
+  claim (result is not none) == corrections.all(correction => correction.task < count)
+  claim if result is some(amounts) { amounts.size == count and spreads(amounts, corrections) }
+
+  var amounts = List.filled(count, 0)
+  for at, correction in corrections {
+    invariant amounts.size == count and spreads(amounts, corrections[..at])
+
+    if correction.task >= count { return none }
+    amounts[correction.task] = correction.amount
+  }
+
+  amounts
+}
