@@ -18,6 +18,7 @@ pub table Refusal | message: Str {
 pub fn diff(old_text: [u8], new_text: [u8]) -> List<u8> fails BadPlan {
   claim terminates
   claim if succeeds { rebuilds(old_text, result, new_text) }
+  claim if succeeds { result == compare(old_text, new_text).encode() }
 
   bytes = compare(old_text, new_text).encode()
   if not rebuilds(old_text, bytes, new_text) { panic("a patch didn't rebuild its own plan") }
@@ -31,6 +32,11 @@ fn rebuilds(old_text: [u8], bytes: [u8], new_text: [u8]) -> Bool {
 }
 
 fn compare(old_text: [u8], new_text: [u8]) -> Patch fails BadPlan {
+  // The patch has just the surprises that were found, so the claims of `find` are true of it.
+  claim if succeeds {
+    last Surprises.find returned found and result.surprises == found
+  }
+
   var catalog = Catalog.new()
   before = catalog.read_plan(old_text) catch line { fail BadPlan.old_plan(line) }
   after = catalog.read_plan(new_text) catch line { fail BadPlan.new_plan(line) }
@@ -59,6 +65,13 @@ fn compare(old_text: [u8], new_text: [u8]) -> Patch fails BadPlan {
 // Returns the new plan.
 pub fn apply(old_text: [u8], bytes: [u8]) -> List<u8> fails Refusal {
   claim terminates
+
+  // No plan is returned unless both it and the old one match the patch's checks.
+  claim if succeeds {
+    patch.decode(bytes) returns changes
+      and changes.old_check == u32.wrap(xxh.xxh64(old_text))
+      and changes.new_check == u32.wrap(xxh.xxh64(result, xxh.xxh64(old_text)))
+  }
 
   apply_and_inspect(old_text, bytes, (_, _) => {})
 }

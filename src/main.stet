@@ -5,6 +5,9 @@ import system
 import ./delta { Refusal }
 import ./report
 
+// The only way that a file changes is that `write` replaces it whole.
+claim never uses files except [files.read, write]
+
 // Sends a revised timeline as the few edits that caused it.
 type Command =
   | diff(Diff)        // make the patch that turns OLD into NEW
@@ -54,6 +57,8 @@ fn read(path: Path?) -> List<u8> {
 
 // A file is replaced whole or not at all.
 fn write(out: cli.File?, bytes: [u8]) {
+  claim never uses files except [io.save_or_print]
+
   io.save_or_print(out?.path(), add => add(bytes)) catch e {
     fail Failure { trouble: :output_lost, message: "{e}" }
   }
@@ -71,6 +76,9 @@ fn refuse_to_overwrite(input: Path?, out: cli.File?) {
 }
 
 fn run_diff(command: Diff) {
+  // What's sent is the patch that `diff` has tried.
+  claim before write(_, bytes) { last delta.diff returned tried and bytes == tried }
+
   if command.out is none and Terminal.is_terminal(:output) {
     fail Failure { trouble: :cannot_start, message: "a patch isn't text, so save it with --out" }
   }
@@ -94,6 +102,9 @@ fn run_diff(command: Diff) {
 fn run_apply(command: Apply) {
   // A refused patch leaves the station's plan alone.
   claim before io.save_or_print(_, _) { delta.apply returned _ }
+
+  // What's written is the plan that passed the checks.
+  claim before write(_, bytes) { last delta.apply returned checked and bytes == checked }
 
   refuse_to_overwrite(command.patch.path(), command.out)
   old_text = read(command.old_plan.path())
