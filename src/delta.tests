@@ -64,6 +64,35 @@ test "a plan that hasn't changed needs nothing, however tangled its links" (sket
   expect changes.encode().size == 11
 }
 
+// Names and gaps that a wording might not keep when it's read again on its own.
+const odd_names: List<Text> = ["a", "0", "-5", "after:a", "\u{feff}a", "é\u{0}"]
+const odd_gaps: List<Text> = [" ", "\t", "  ", "\r", " \t ", " "]
+const odd_endings: List<Text> = ["\n", "\r\n", "#\n", " \n\n ", "\n\t# a 0 1\n", "\r\r\n"]
+
+data OddLine { name: Few, gap: Few, start: i8, leader: Few, member: Few, ending: Few }
+
+// The first line is a comment or a byte-order mark, so that a name can begin with one.
+fn odd_text(has_mark: Bool, list: [OddLine]) -> Text {
+  var text = if has_mark { "\u{feff}" } else { "#\n" }
+  for at, line in list {
+    if list[..at].any(other => other.name == line.name) { continue }
+    links = ["after:{odd_names[line.leader]}", "crew:{odd_names[line.member]}"]
+    words = [odd_names[line.name], "{line.start}", "0", links[0], links[1]]
+    text.add(words.join(odd_gaps[line.gap]) + odd_endings[line.ending])
+  }
+
+  text
+}
+
+test "odd names and spacing are rebuilt byte for byte" (
+  marks: (Bool, Bool),
+  before: List<OddLine>,
+  after: List<OddLine>,
+) {
+  (old_text, new_text) = (odd_text(marks.0, before), odd_text(marks.1, after))
+  expect apply(old_text, diff(old_text, new_text)) == new_text.bytes
+}
+
 const monday = "# Monday\na 0 10 crew:ana\nb 10 5 after:a\nc 15 5 crew:ana\nd 20 5 with:c+5\n"
 const tuesday = "# Tuesday\nd 9 6 with:c+5\nx 3 1 crew:ana\nc 4 5 crew:ana\na 9 10 crew:ana\n"
 

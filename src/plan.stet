@@ -27,6 +27,10 @@ pub data Task {
   tail: [u8],  // The text after it, with any comment lines and blank lines that follow.
 }
 
+pub spec fn Task.text_at(self, start: Time) -> [u8] { @head + signed_decimal(start) + @tail }
+
+spec fn text_of(tasks: [Task]) -> [u8] { tasks.flat_map(task => task.text_at(task.start)) }
+
 // The preamble is all the text before the first task's line.
 pub data Plan { preamble: [u8], tasks: List<Task> }
 
@@ -68,10 +72,15 @@ const name_ends = ascii_set(" \t\r\n#+,")
 pub fn Catalog.read_plan(edit self, take text: [u8]) -> Plan fails BadLine {
   from text
 
+  // Writing each task with its own start gives the text back, byte for byte.
+  claim if succeeds { result.preamble + text_of(result.tasks) == text }
+
   var at = next_task_line(text, if text.starts_with(byte_order_mark) { 3 } else { 0 })
   preamble = text[..at]
   var tasks = List<Task>(), is_taken = List<Bool>()
   while at < text.size {
+    invariant at <= text.size and preamble + text_of(tasks) == text[..at]
+
     line = at
     task = @read_task(text, edit at) catch mistake { fail bad_line(text, line, mistake) }
     is_taken.grow_to(@name_count(), false)
@@ -91,6 +100,7 @@ fn bad_line(text: [u8], at: Size, mistake: Mistake) -> BadLine {
 pub fn Catalog.read_task(edit self, take text: [u8], edit at: Size) -> Task fails Mistake {
   from text
   claim if succeeds { old at < at <= text.size }
+  claim if succeeds { result.text_at(result.start) == text[old at..at] }
 
   line = at
   at = text.skip(at, blanks)
@@ -103,12 +113,15 @@ pub fn Catalog.read_task(edit self, take text: [u8], edit at: Size) -> Task fail
   distance = read_length(text, edit at) else fail Mistake.bad_start
   if is_negative and distance == 0 { fail Mistake.bad_start }
   start_ends = at
+  prove text[start_begins..start_ends]
+    == signed_decimal(if is_negative { -distance } else { distance })
 
   at = text.skip(at, blanks)
   duration = read_length(text, edit at) else fail Mistake.bad_duration
 
   first_link = @links.size
   loop {
+    invariant start_ends <= at <= text.size
     decreases text.size - at
 
     at = text.skip(at, blanks)
@@ -163,9 +176,17 @@ fn Catalog.read_name(edit self, text: [u8], edit at: Size) -> Name fails Mistake
 
 // Reads a whole word as a number. A number has only one spelling, so it's written back as it was.
 fn read_length(text: [u8], edit at: Size) -> Length? {
+  claim if result is some(length) {
+    old at < at <= text.size and text[old at..at] == decimal(length)
+  }
+
   first = at
   var value: Length = 0
   while at < text.size and text[at].is_digit() {
+    invariant first <= at and (at == first or at <= text.size)
+    invariant if at > first { value == value_of_digits(text[first..at], 10) } else { value == 0 }
+    invariant every place in first..at { digit_of(text[place]) < 10 }
+
     if value > max_time / 10 { return none }
     value = value * 10 + (text[at] - '0')
     at += 1
@@ -173,6 +194,7 @@ fn read_length(text: [u8], edit at: Size) -> Length? {
 
   if at == first or not is_word_end(text, at) { return none }
   if text[first] == '0' and at > first + 1 { return none }
+  proof one_decimal(text[first..at])
   value
 }
 
@@ -199,6 +221,8 @@ fn next_task_line(text: [u8], line: Size) -> Size {
 }
 
 pub fn Task.write(self, start: Time, edit out: List<u8>) {
+  claim out == old out + @text_at(start)
+
   out.extend(@head)
   out.extend_number(start, 10)
   out.extend(@tail)
