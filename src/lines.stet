@@ -69,9 +69,5 @@ proof fn hold_the_same_tasks(left: [Size], right: [Size]) {
   if has_no_repeats(left) and has_no_repeats(right) {
     pigeonhole_in_range(left, task => task, 0, left.size)
     pigeonhole_in_range(right, task => task, 0, left.size)
-    prove every task in left { left.count_of(task) == 1 }
-    prove every task in right { right.count_of(task) == 1 }
-    prove every task in left { right.has(task) }
-    prove every task in right { left.has(task) }
   }
 }

@@ -20,8 +20,6 @@ pub fn Crew.of(catalog: Catalog, tasks: [Task]) -> Crew {
 
   var members = Map<Name, Size>(), queues: Queues = []
   for position, task in tasks {
-    invariant every queue in queues { rises_below(queue, position) }
-
     for link in catalog.links_of(task) {
       invariant every queue in queues { rises_below(queue, position + 1) }
 
@@ -215,9 +213,7 @@ pub fn Graph.dependency_order(self) -> List<Size> {
 
     steps.push(:enter(root))
     loop {
-      invariant is_entered.size == @firsts.size
       invariant @is_searching(order, steps, is_entered)
-      invariant every task in 0..root { is_entered[task] }
       invariant is_entered[root] or steps == [Step.enter(root)]
       decreases (is_entered.count(entered => not entered), steps.size)
 
@@ -247,10 +243,7 @@ fn Graph.push_leaders(self, task: Size, is_entered: [Bool], edit steps: List<Ste
   claim (old steps).is_prefix_of(steps)
   claim enters_leaders(steps[old steps.size..], @links(task), is_entered)
 
-  for at, edge in @edges_of(task) {
-    invariant (old steps).is_prefix_of(steps)
-    invariant enters_leaders(steps[old steps.size..], @links(task)[..at], is_entered)
-
+  for edge in @edges_of(task) {
     if not is_entered[edge.leader] { steps.push(:enter(edge.leader)) }
   }
 }

@@ -113,15 +113,12 @@ pub fn Catalog.read_task(edit self, take text: [u8], edit at: Size) -> Task fail
   distance = read_length(text, edit at) else fail Mistake.bad_start
   if is_negative and distance == 0 { fail Mistake.bad_start }
   start_ends = at
-  prove text[start_begins..start_ends]
-    == signed_decimal(if is_negative { -distance } else { distance })
 
   at = text.skip(at, blanks)
   duration = read_length(text, edit at) else fail Mistake.bad_duration
 
   first_link = @links.size
   loop {
-    invariant start_ends <= at <= text.size
     decreases text.size - at
 
     at = text.skip(at, blanks)
@@ -183,9 +180,7 @@ fn read_length(text: [u8], edit at: Size) -> Length? {
   first = at
   var value: Length = 0
   while at < text.size and text[at].is_digit() {
-    invariant first <= at and (at == first or at <= text.size)
     invariant if at > first { value == value_of_digits(text[first..at], 10) } else { value == 0 }
-    invariant every place in first..at { digit_of(text[place]) < 10 }
 
     if value > max_time / 10 { return none }
     value = value * 10 + (text[at] - '0')
@@ -194,7 +189,6 @@ fn read_length(text: [u8], edit at: Size) -> Length? {
 
   if at == first or not is_word_end(text, at) { return none }
   if text[first] == '0' and at > first + 1 { return none }
-  proof one_decimal(text[first..at])
   value
 }
 

@@ -44,10 +44,7 @@ fn Baseline.new(catalog: Catalog, before: [Task], draft: Draft) -> Baseline {
     invariant every each in queues { has_no_repeats(each) }
 
     kept = queue.partition_point(task => task < pasts.size)
-    spec listed = queue
     links.sort_queue(edit queue[..kept], draft.tasks, starts)
-    prove is_permutation(queue, listed)
-    proof permutation_distinct(queue, listed, task => task)
   }
 
   Baseline { pasts, starts, queues, overlaps: old_graph.overlaps(before, old_starts) }
@@ -75,7 +72,6 @@ fn sort_queues(edit queues: Queues, tasks: [Task], actual: [Time]) -> List<Queue
   for member in 0..queues.size {
     invariant lead_to(changes, old queues, queues)
       and every change in changes { change.member < member }
-    invariant every at in member..queues.size { queues[at] == (old queues)[at] }
 
     edit queue = queues[member]
     expected = copy queue

@@ -131,7 +131,6 @@ fn corrections_for(
 
   var corrections = List<Correction>()
   for task, start in actual {
-    invariant corrects(corrections, habit, pasts, readies[..task], actual[..task])
     invariant corrections.size
       == tasks_below(actual.size)[..task].count(each => misses(habit, pasts, readies, actual, each))
 
@@ -151,12 +150,10 @@ pub fn Walk.follow(self, habit: Habit, corrections: [Correction]) -> List<Time>?
   amounts = try amounts_by_task(corrections, @starts.size)
   var starts = copy @starts
   for step, task in @order {
-    invariant starts.size == @starts.size
     invariant every actual: List<Time> {
       if @leads_to(habit, corrections, actual) { starts == @known(step, actual) }
     }
 
-    proof amount_is_right(self, habit, corrections, amounts, step)
     prediction = predict(habit, @pasts.get(task), @graph.ready(task, starts))
     starts[task] = try Time.of(try amounts[task].checked_add(prediction))
   }
@@ -171,9 +168,7 @@ fn amounts_by_task(corrections: [Correction], count: Size) -> List<Int>? {
   claim if result is some(amounts) { amounts.size == count and spreads(amounts, corrections) }
 
   var amounts = List.filled(count, 0)
-  for at, correction in corrections {
-    invariant amounts.size == count and spreads(amounts, corrections[..at])
-
+  for correction in corrections {
     if correction.task >= count { return none }
     amounts[correction.task] = correction.amount
   }

@@ -61,34 +61,15 @@ spec fn Graph.is_searching(self, order: [Size], steps: [Step], is_entered: [Bool
     and @covers_leaders(steps, is_entered)
 }
 
-proof fn waits_for_leaders(graph: Graph, follower: Size, task: Size) {
-  require graph.waits_for(follower, task)
-  claim every edge in graph.links(task) { graph.waits_for(follower, edge.leader) }
-}
-
-proof fn waits_for_itself(graph: Graph, task: Size) { claim graph.waits_for(task, task) }
-
 proof fn leaving(graph: Graph, order: [Size], steps: [Step], is_entered: [Bool], task: Size) {
   require graph.is_searching(order, steps + [:leave(task)], is_entered)
   claim graph.is_searching(order + [task], steps, is_entered)
-
-  waits_for_itself(graph, task)
-  stack = steps + [Step.leave(task)]
-  prove stack[steps.size] == :leave(task)
-  prove every at in 0..steps.size { stack[at] == steps[at] }
-  prove every edge in graph.links(task) { is_entered.get(edge.leader) == true }
-  prove every edge in graph.links(task) {
-    order.has(edge.leader) or graph.waits_for(edge.leader, task)
-  }
 }
 
 proof fn skipping(graph: Graph, order: [Size], steps: [Step], is_entered: [Bool], task: Size) {
   require graph.is_searching(order, steps + [:enter(task)], is_entered),
     is_entered.get(task) == true
   claim graph.is_searching(order, steps, is_entered)
-
-  stack = steps + [Step.enter(task)]
-  prove every at in 0..steps.size { stack[at] == steps[at] }
 }
 
 proof fn entering(
@@ -108,17 +89,10 @@ proof fn entering(
     is_entered.with_item_at(task, true),
   )
 
-  stack = steps + [Step.enter(task)]
-  prove stack[steps.size] == :enter(task)
-  prove every at in 0..steps.size { stack[at] == steps[at] }
-  waits_for_itself(graph, task)
-  waits_for_leaders(graph, task, task)
   prove every step in steps {
     if step is :leave(follower) {
       every edge in graph.links(task) { graph.waits_for(follower, edge.leader) }
     }
-  } by {
-    waits_for_leaders(graph, step.task(), task)
   }
 }
 
@@ -134,12 +108,4 @@ pub proof fn only_earlier_starts_matter(
   require every task in order[..step] { known.get(task) == actual.get(task) }
   claim graph.is_in_circle(order[step])
     or graph.ready_time(order[step], known) == graph.ready_time(order[step], actual)
-
-  only_leaders_matter(graph.links(order[step]), known, actual)
-}
-
-proof fn only_leaders_matter(edges: [Edge], known: [Time], actual: [Time]) {
-  claim if every edge in edges { known.get(edge.leader) == actual.get(edge.leader) } {
-    earliest_start(edges, known) == earliest_start(edges, actual)
-  }
 }

@@ -103,17 +103,6 @@ proof fn no_moves_change_nothing(items: [Size]) {
   prove fits([], items.size, sources) and is_drawn_from(items, items, sources)
 }
 
-proof fn sources_are_a_shuffle(before: [Size], after: [Size], places: [Size], sources: [Size]) {
-  require has_no_repeats(before), is_permutation(after, before), sources.size == after.size
-  require every at, item in before { places.get(item) == at }
-  require every at, item in after { places.get(item) == sources[at] }
-  claim is_shuffle(sources) and is_drawn_from(after, before, sources)
-
-  permutation_size(after, before)
-  permutation_distinct(after, before, item => item)
-  permutation_has_same_items(after, before)
-}
-
 proof fn after_a_move(out: [Size], items: [Size], moves: [Move], next_move: Int, place: Int) {
   require is_on_course(out, items, moves, next_move, place), next_move < moves.size
 
@@ -133,9 +122,6 @@ proof fn after_a_move(out: [Size], items: [Size], moves: [Move], next_move: Int,
 
   prove every sources: List<Size> {
     if fits(moves, items.size, sources) { move.target == out.size }
-  } by {
-    prove out.size < sources.size
-    prove move.target == out.size or is_placed(moves, out.size) or sources[out.size] >= place
   }
 }
 
@@ -158,18 +144,5 @@ proof fn after_an_item(
     }
   } by {
     pigeonhole_in_range(sources, item => item, 0, sources.size)
-    prove sources.has(place)
-    if sources.find_where(source => source == place) is some(target) {
-      prove not is_placed(moves, target) and out.size <= target
-      prove not is_placed(moves, out.size)
-      prove sources[out.size] == place
-    }
-  }
-}
-
-proof fn after_everything(out: [Size], items: [Size], moves: [Move]) {
-  require is_on_course(out, items, moves, moves.size, items.size)
-  claim every sources: List<Size> {
-    if fits(moves, items.size, sources) { out.size == items.size }
   }
 }

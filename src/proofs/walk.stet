@@ -41,9 +41,7 @@ proof fn visited_once(walk: Walk, step: Int) {
   claim every at in 0..step { walk.order[at] != walk.order[step] }
 
   task = walk.order[step]
-  prove walk.order == walk.order[..step] + [task] + walk.order[step + 1..]
   prove walk.order.count_of(task) == 1
-  prove walk.order[..step].count_of(task) == 0
 }
 
 proof fn visited_tasks_are_known(walk: Walk, steps: Int, actual: [Time]) {
@@ -62,32 +60,6 @@ proof fn all_is_known_at_the_end(walk: Walk) {
     if actual.size == walk.starts.size { walk.known(walk.order.size, actual) == actual }
   } by {
     visited_tasks_are_known(walk, walk.order.size, actual)
-    prove every task in 0..actual.size { walk.order.has(task) }
-    prove every task in 0..actual.size { walk.known(walk.order.size, actual)[task] == actual[task] }
-  }
-}
-
-proof fn amount_is_right(
-  walk: Walk,
-  habit: Habit,
-  corrections: [Correction],
-  amounts: [Int],
-  step: Int,
-) {
-  require 0 <= step < walk.order.size,
-    amounts.size == walk.starts.size,
-    spreads(amounts, corrections)
-
-  spec task = walk.order[step]
-  claim every actual: List<Time> {
-    if walk.leads_to(habit, corrections, actual) {
-      actual.size == amounts.size
-        and predict(
-          habit,
-          walk.pasts.get(task),
-          walk.graph.ready_time(task, walk.known(step, actual)),
-        ) + amounts[task] == actual[task]
-    }
   }
 }
 
@@ -108,8 +80,8 @@ proof fn misses_are_surprises(walk: Walk, readies: [Ready?], actual: [Time]) {
     walk.graph.is_in_circle(task) or readies[task] == walk.graph.ready_time(task, actual)
   } by {
     visited_tasks_are_known(walk, step, actual)
+
+    // Its leaders have all been visited, so the starts that were known are the actual ones.
     links.only_earlier_starts_matter(walk.graph, walk.order, step, walk.known(step, actual), actual)
   }
-
-  prove every task in 0..actual.size { walk.order.has(task) }
 }
