@@ -13,6 +13,9 @@
   earlier builds keep to none. But an added task can copy the one before it, so a valid patch of
   180 KB can stand for a plan of 600 MB. The station needs twice that much memory to check it, even
   if it then refuses it. If it runs out, it keeps its old plan.
+- **May one stray link make a delay cost many corrections?** It can, if it closes many circles,
+  since each may be cut at a different link. Cutting them at the broken link would cost less, but
+  that changes the predictions, and so needs a new format (rule 6).
 
 ## Rules that must always hold
 1. The station gets exactly the new plan, even where the planners broke their own links.
@@ -32,7 +35,7 @@
 - An added task with no link to go by is predicted to start at 0.
 - A link from a task to itself, or to a missing task, is kept in the text and predicts nothing.
 - A circle is cut at the link that closes it, where the leader's old start is used. That can cost a
-  correction.
+  correction for each link that's cut.
 - Comment lines and blank lines belong to the task above them, and are sent again if they change
   tasks. So is padding that changes, as when a start in an aligned column gains a digit.
 - A patch only fits the very bytes that it was made from, so the station mustn't reformat its plan.

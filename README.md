@@ -58,22 +58,42 @@ These come from test/large.py. One delay in a million tasks takes about 600 MB o
 ## What's proved, and what isn't
 **Proved**
 - Making a patch and applying one always come to an end, for any input, circular links included.
-- Given the earliest start that each task's links allow, exactly the tasks that miss their
-  prediction get a correction, and it's the right amount. Working out those earliest starts is only
-  tested.
-- A prediction is never before that earliest start. If that didn't move, the task is predicted to
-  stay, and if it did, the task moves no further and never the other way.
-- No bytes can crash the decoding of a patch. Applying what was decoded is only tested.
-- `apply` writes no plan if it has refused the patch.
+- Reading a plan loses nothing: its opening comments and its tasks, written with their own starts,
+  are the same bytes again.
+- The walk visits each task once, and after all its leaders, apart from any in a circle with it.
+- If both ends have the same tasks, the receiver arrives at exactly the starts that the sender
+  meant, whatever the links, and lists the lines in the sender's order. That they have the same
+  tasks after the edits, and that the sender takes the right starts and order from the new plan, is
+  checked on every run.
+- Outside a circle, a task that lands where its leaders' new starts predict has no correction in the
+  patch. Whichever of the three habits the planners have, there are no more corrections than tasks
+  that miss its prediction or are in a circle. Working out each task's leaders, overlaps and old
+  slack from the plans is only tested, and so is packing the patch into bits.
+- A prediction is never before the earliest start that the task's links allow. If that didn't move,
+  the task is predicted to stay, and if it did, the task moves no further and never the other way.
+- No bytes can crash the decoding of a patch.
+- `apply` only writes a plan if both it and the old one match the patch's checks, and `diff` only
+  writes a patch that it has tried.
+
+Apart from the one on decoding, these don't rule out a crash, and none of them limits memory.
 
 **Checked on every run**
-- `diff` applies its own patch, and only writes it if the result is exactly the new plan.
-- `apply` compares both plans with the patch's checks before it writes anything.
+- `diff` applies its own patch, and panics unless the result is exactly the new plan. So the whole
+  round trip, from text to bits and back, isn't proved.
 
 **Only tested**
-- Any pair of valid plans gets a patch, including ones with broken, circular and dangling links.
-- Against a separate, plain scheduler: a delay costs one correction, and what's moved by added,
-  removed, resized, relinked or reordered tasks costs none.
-- Damaged patches and wrong plans never give a wrong result, and a crash or a power cut while saving
-  leaves the old plan or the new one.
+- Any pair of valid plans gets a patch, including ones with broken, circular and dangling links, or
+  odd names and spacing.
+- This build applies the first build's patches, and makes the same ones, for a dozen recorded
+  revisions and a thousand drawn ones (src/builds.tests).
+- Against separate, plain planners: moving one task costs one correction, with broken links and any
+  of the three habits, and at most one more for each simple circle that it disturbs. With planners
+  who push and pull and break no link, what's moved by added, removed, resized, relinked or
+  reordered tasks costs none.
+- Damaged patches and wrong plans never give a wrong result or a crash. That includes drawn patches
+  that decode and carry the old plan's check.
+- A patch that copies a long task again and again is refused at the first copy that isn't a task or
+  repeats another copy's name. If each has a name of its own, the patch takes as much memory as a
+  valid one for a plan of that size (see NOTES.md).
+- A crash or a power cut while saving leaves the old plan or the new one.
 - The sizes of patches, on plans of 200,000 tasks.

@@ -15,6 +15,8 @@
 // A list begins with its size. Its tasks, members or targets are rising, so each is written as the
 // number that were skipped to reach it. A splice is: front, back, bytes. Moves are a list of:
 // target, signed distance to the source, count - 1. Zeros fill the last byte.
+//
+// The checks and the predictions are a part of the format too, and builds.tests pins them all.
 import ./codes { Malformed, Reader, Writer }
 import ./forecast { Habit }
 import ./lines { Order, Sorting }
