@@ -5,10 +5,11 @@ import server/scenarios {
 
 const planned = "# Day 1\nwake 0 10 crew:ana\neat 10 20 crew:ana\ncall 35 5 after:eat+5\n"
 const revised = "# Day 1\nwake 7 10 crew:ana\neat 17 20 crew:ana\ncall 42 5 after:eat+5\n"
+const extended = revised + "nap 47 9 after:call\n"
 
-// The scene starts with both plans, and the patch between them.
+// The scene starts with the plans, and the patch from the old one to the new.
 fn with_tool(scene: fn()) {
-  files = [("old", planned), ("new", revised), ("typo", "a 0 1\nb 8:30 1\n")]
+  files = [("old", planned), ("new", revised), ("newer", extended), ("typo", "a 0 1\nb 8:30 1\n")]
   scenarios.run(main, autostart: false, files: files.map(x => (x.0, x.1.bytes)), () => {
     expect run_command("diff old new -o patch") == CommandResult {}
     scene()
@@ -79,6 +80,20 @@ test "output that can't be saved exits with 3" with scenarios {
 
 test "whatever fails, the station has the old plan or the new one" with scenarios {
   with_tool(() => check_all_or_nothing("apply old patch -o old"))
+}
+
+test "a patch that arrives after the plan has moved on is refused" with scenarios {
+  with_tool(() => {
+    expect run_command("diff old newer -o leap") == CommandResult {}
+    waiting = start_command("apply old - -o old")
+    expect waiting.wait_for_exit(1s) is none
+    expect run_command("apply old leap -o old") == CommandResult {}
+
+    waiting.type_bytes(read_file_bytes("patch") else panic("the patch was saved"))
+    waiting.close_input()
+    expect waiting.wait_for_exit(1m) == 1
+    expect read_file("old") == extended
+  })
 }
 
 test "a reader that goes away ends the tool with 141" with scenarios {
