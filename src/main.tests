@@ -1,6 +1,7 @@
 // These tests run the real main on a simulated machine.
 import server/scenarios {
-  CommandResult, check_all_or_nothing, read_file, read_file_bytes, run_command, start_command,
+  CommandResult, check_all_or_nothing, check_concurrent, read_file, read_file_bytes, run_command,
+  start_command,
 }
 
 const planned = "# Day 1\nwake 0 10 crew:ana\neat 10 20 crew:ana\ncall 35 5 after:eat+5\n"
@@ -93,6 +94,16 @@ test "a patch that arrives after the plan has moved on is refused" with scenario
     waiting.close_input()
     expect waiting.wait_for_exit(1m) == 1
     expect read_file("old") == extended
+  })
+}
+
+// The second patch is the same one, a rival for the same plan, or the one that follows it.
+test "two runs that revise one plan end as if they had taken turns" with scenarios {
+  out = each("old", "./old")
+  plans = each("old new", "old newer", "new newer")
+  with_tool(() => {
+    expect run_command("diff {plans} -o second") == CommandResult {}
+    check_concurrent("apply old patch -o {out}", "apply old second -o old")
   })
 }
 
