@@ -1,12 +1,13 @@
 // The command line. This is the only module that touches files.
 import cli
+import file_changes { Snapshot }
 import io
 import system
 import ./delta { Refusal }
 import ./report
 
-// The only way that a file changes is that `write` replaces it whole.
-claim never uses files except [files.read, write]
+// The only way that a file changes is that it's replaced whole.
+claim never uses files except [files.read, write, revise]
 
 // Sends a revised timeline as the few edits that caused it.
 type Command =
@@ -64,6 +65,29 @@ fn write(out: cli.File?, bytes: [u8]) {
   }
 }
 
+// Saves over a plan, unless it has changed since it was read. Runs that do this take turns.
+fn revise(plan: cli.File, take old_text: List<u8>, new_text: [u8]) -> Bool {
+  claim never uses files except [Snapshot.replace_if_unchanged]
+
+  Snapshot { bytes: old_text }.replace_if_unchanged(plan.path(), new_text) catch e {
+    if e.reason is :changed { return false }
+    fail Failure { trouble: :output_lost, message: "{e}" }
+  }
+
+  true
+}
+
+// Whether both paths lead to one name of a regular file. The files themselves can't be compared,
+// since another run may be replacing them.
+fn is_same_plan(first: cli.File, second: cli.File) -> Bool {
+  (is_file(first) and is_file(second) and io.is_within(first.path(), second.path())) catch e {
+    if e.reason is :denied { return false }  // As for /dev/fd/3, if its file has no name.
+    fail Failure { trouble: :cannot_start, message: "{e}" }
+  }
+}
+
+fn is_file(file: cli.File) -> Bool { io.stat(file.path())?.kind == :file }
+
 fn refuse_to_overwrite(input: Path?, out: cli.File?) {
   (some(source), some(target)) = (input, out) else return
   is_same = io.is_same_file(source, target.path()) catch e {
@@ -105,12 +129,21 @@ fn run_apply(command: Apply) {
 
   // What's written is the plan that passed the checks.
   claim before write(_, bytes) { last delta.apply returned checked and bytes == checked }
+  claim before revise(_, was, bytes) {
+    last delta.apply(old_text: was) returned checked and bytes == checked
+  }
 
   refuse_to_overwrite(command.patch.path(), command.out)
-  old_text = read(command.old_plan.path())
+
+  // The patch may be slow to arrive, and the plan may move on meanwhile.
   patch = read(command.patch.path())
+  old_text = read(command.old_plan.path())
   new_text = delta.apply(old_text, patch) catch e { fail refused(command.patch, e) }
-  write(command.out, new_text)
+  if command.out is some(out) and is_same_plan(command.old_plan, out) {
+    if not revise(out, old_text, new_text) { fail refused(command.patch, :wrong_plan) }
+  } else {
+    write(command.out, new_text)
+  }
 }
 
 fn run_explain(command: Explain) {

@@ -17,3 +17,11 @@ code=0
 test "$code" = 1
 grep -q 'made for another plan' err
 cmp old new
+
+# The old plan can come from a pipe, or from a file that has lost its name.
+printf 'wake 0 10 crew:ana\neat 10 20 crew:ana\n' > gone
+exec 3< gone
+cat gone | "$PROGRAM" apply /dev/stdin patch -o old
+rm gone
+"$PROGRAM" apply /dev/fd/3 patch -o old
+cmp old new
