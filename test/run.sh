@@ -25,3 +25,10 @@ cat gone | "$PROGRAM" apply /dev/stdin patch -o old
 rm gone
 "$PROGRAM" apply /dev/fd/3 patch -o old
 cmp old new
+
+# The revised plan isn't replaced by its own patch.
+printf 'wake 0 10\n' > first
+code=0
+"$PROGRAM" diff first - -o old < old 2> err || code=$?
+test "$code" = 2
+cmp old new
