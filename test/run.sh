@@ -32,3 +32,26 @@ code=0
 "$PROGRAM" diff first - -o old < old 2> err || code=$?
 test "$code" = 2
 cmp old new
+
+# However an input is reached, -o never replaces it, apart from apply's old plan.
+"$PROGRAM" diff first new -o patch
+for command in diff apply; do
+  if test "$command" = diff; then cp new kept; else cp patch kept; fi
+  cp kept input
+  ln -sf input soft
+  ln -f input hard
+  for operand in input ./input soft hard /dev/stdin -; do
+    for out in input soft hard; do
+      code=0
+      "$PROGRAM" "$command" first "$operand" -o "$out" < input 2> err || code=$?
+      test "$code" = 2 || { echo "$command first $operand -o $out exited with $code"; exit 1; }
+      grep -q 'would overwrite an input' err
+      cmp "$out" kept
+    done
+  done
+
+  # Any other file may be replaced.
+  "$PROGRAM" "$command" first - -o kept < input
+done
+
+cmp kept new
