@@ -49,10 +49,28 @@ table Trouble  | exit_code: u8 {
 
 data Failure { trouble: Trouble, message: Text }
 
-// Reads standard input if there's no path.
-fn read(path: Path?) -> List<u8> {
-  (if path is some(file) { io.read(file) } else { io.read_stdin() }) catch e {
-    fail Failure { trouble: :cannot_start, message: "{e}" }
+fn cannot_start(message: Str) -> Failure { Failure { trouble: :cannot_start, message } }
+
+// Reads standard input if there's no path. Fails if the input is the file that `out` names.
+fn read(path: Path?, out: cli.File? = none) -> List<u8> {
+  {
+    if path is some(file) {
+      refuse_to_overwrite(io.stat(file), out)
+      return io.read(file)
+    }
+
+    redirected = io.open_stdin() else return io.read_stdin()
+    refuse_to_overwrite(redirected.stat(), out)
+    redirected.read_all()
+  } catch io.Error(e) {
+    fail cannot_start("{e}")
+  }
+}
+
+fn refuse_to_overwrite(input: io.Stat?, out: cli.File?) {
+  (some(source), some(file)) = (input, out) else return
+  if io.stat(file.path()) is some(target) and source.is_same_file(target) {
+    fail cannot_start("--out would overwrite an input")
   }
 }
 
@@ -82,35 +100,22 @@ fn revise(plan: cli.File, take old_text: List<u8>, new_text: [u8]) -> Bool {
 fn is_same_plan(first: cli.File, second: cli.File) -> Bool {
   (is_file(first) and is_file(second) and io.is_within(first.path(), second.path())) catch e {
     if e.reason is :denied { return false }  // As for /dev/fd/3, if its file has no name.
-    fail Failure { trouble: :cannot_start, message: "{e}" }
+    fail cannot_start("{e}")
   }
 }
 
 fn is_file(file: cli.File) -> Bool { io.stat(file.path())?.kind == :file }
-
-fn refuse_to_overwrite(input: Path?, out: cli.File?) {
-  (some(source), some(target)) = (input, out) else return
-  is_same = io.is_same_file(source, target.path()) catch e {
-    fail Failure { trouble: :cannot_start, message: "{e}" }
-  }
-
-  if is_same {
-    fail Failure { trouble: :cannot_start, message: "--out would overwrite an input" }
-  }
-}
 
 fn run_diff(command: Diff) {
   // What's sent is the patch that `diff` has tried.
   claim before write(_, bytes) { last delta.diff returned tried and bytes == tried }
 
   if command.out is none and Terminal.is_terminal(:output) {
-    fail Failure { trouble: :cannot_start, message: "a patch isn't text, so save it with --out" }
+    fail cannot_start("a patch isn't text, so save it with --out")
   }
 
-  refuse_to_overwrite(command.old_plan.path(), command.out)
-  refuse_to_overwrite(command.new_plan.path(), command.out)
-  old_text = read(command.old_plan.path())
-  new_text = read(command.new_plan.path())
+  old_text = read(command.old_plan.path(), command.out)
+  new_text = read(command.new_plan.path(), command.out)
   patch = delta.diff(old_text, new_text) catch e {
     (file, line) = match e {
       :old_plan(line) => (command.old_plan.text(), line)
@@ -133,10 +138,8 @@ fn run_apply(command: Apply) {
     last delta.apply(old_text: was) returned checked and bytes == checked
   }
 
-  refuse_to_overwrite(command.patch.path(), command.out)
-
   // The patch may be slow to arrive, and the plan may move on meanwhile.
-  patch = read(command.patch.path())
+  patch = read(command.patch.path(), command.out)
   old_text = read(command.old_plan.path())
   new_text = delta.apply(old_text, patch) catch e { fail refused(command.patch, e) }
   if command.out is some(out) and is_same_plan(command.old_plan, out) {
