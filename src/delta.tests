@@ -189,13 +189,12 @@ test "each circle that a move disturbs costs at most one more correction" (seed:
   }
 }
 
-// The first line's link closes three circles. Each is cut elsewhere, at a link to that task.
-test "one stray link can close several circles, and each costs a correction" {
+// The first line's link closes three circles.
+test "a delay is the only correction, though a stray link closes several circles" {
   branches = List.filled_by(3, at => Job { id: 1 + at, duration: 5, follows: [(0, 0)] })
   last = Job { id: 4, duration: 5, follows: [(1, 0), (2, 0), (3, 0)] }
   jobs = [Job { id: 0, duration: 10, follows: [(4, 0)] }] + branches + [last]
-  expect corrections_between(jobs, [0, 10, 10, 10, 15], [7, 17, 17, 17, 22]).sorted()
-    == [("t1", 7), ("t2", 7), ("t3", 7)]
+  expect corrections_between(jobs, [0, 10, 10, 10, 15], [7, 17, 17, 17, 22]) == [("t0", 7)]
 }
 
 type Change = resize | remove | link | reassign | insert | postpone
