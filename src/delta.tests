@@ -129,11 +129,14 @@ test "a mistake is traced to its plan" {
 }
 
 // Checks that the patch works, and returns how many corrections it has.
-fn correction_count(before: [Job], after: [Job]) -> Int {
-  (old_text, new_text) = (plan_text(before), plan_text(after))
+fn corrections_in(old_text: Str, new_text: Str) -> Int {
   bytes = diff(old_text, new_text)
   expect apply(old_text, bytes) == new_text.bytes
   patch.decode(bytes).surprises.corrections.size
+}
+
+fn correction_count(before: [Job], after: [Job]) -> Int {
+  corrections_in(plan_text(before), plan_text(after))
 }
 
 test "a delay is the only correction, whatever it pushes" (seed: u32) {
@@ -186,6 +189,25 @@ test "each circle that a move disturbs costs at most one more correction" (seed:
     now = planner.replan(manner, jobs, was, moved, start)
     disturbed = circles.count(((first, end)) => now[first..end] != was[first..end])
     expect 1 <= corrections_between(jobs, was, now).size <= 1 + disturbed
+  }
+}
+
+// The planners take no notice of their stray links, which may be old or come with the revision.
+test "one move costs at most one more correction for each task that starts before its leader" (
+  seed: u32,
+) {
+  var rng = random.new(seed)
+  jobs = random_jobs(edit rng, 40)
+  was = if rng.chance(0.7) { schedule(jobs) } else { planner.careless_starts(edit rng, jobs) }
+  var tangled = copy jobs
+  for _ in 0..=rng.below(3) { planner.add_stray_link(edit rng, edit tangled, was) }
+
+  (moved, start) = planner.random_move(edit rng, jobs, was)
+  for manner in Manner.all {
+    new_text = planner.text_at(tangled, planner.replan(manner, jobs, was, moved, start))
+    for old_text in [planner.text_at(tangled, was), planner.text_at(jobs, was)] {
+      expect corrections_in(old_text, new_text) <= 1 + planner.count_early_jobs(tangled, was)
+    }
   }
 }
 

@@ -118,6 +118,19 @@ pub fn make_chain(edit jobs: [Job], first: Int, end: Int) {
   }
 }
 
+// Links a job to one that starts later, as by a slip of the pen.
+pub fn add_stray_link(edit rng: random.Rng, edit jobs: [Job], starts: [Int]) {
+  (at, other) = (rng.below(jobs.size), rng.below(jobs.size))
+  if starts[other] > starts[at] { jobs[at].follows.push((other, 0)) }
+  if starts[other] < starts[at] { jobs[other].follows.push((at, 0)) }
+}
+
+// How many jobs start before one of their leaders does.
+pub fn count_early_jobs(jobs: [Job], starts: [Int]) -> Int {
+  List.filled_by(jobs.size, at => at)
+    .count(at => bonds(jobs, at).any(bond => starts[bond.leader] > starts[at]))
+}
+
 pub type Manner = closes_gaps | never_pulls | keeps_slack
 
 // Moves one job, and goes over the others again and again until none has to move. A link that was
