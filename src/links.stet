@@ -1,6 +1,6 @@
 // Turns a plan's links into a graph, and finds the order in which to walk it. A task is known here
 // by its position in the list of tasks.
-part proofs/links
+part circles, proofs/links
 
 import ./forecast { Ready }
 import ./moves { has_no_repeats }
@@ -197,9 +197,10 @@ pub spec fn Graph.puts_leaders_first(self, order: [Size]) -> Bool {
 
 type Step = enter(Size) | leave(Size)
 
-// A circle is cut at the link that closes it. The search keeps its own stack, since a chain can be
-// as long as the plan.
-pub fn Graph.dependency_order(self) -> List<Size> {
+// The `cuts` aren't followed, and any circle that's left is cut at the link that closes it. The
+// search keeps its own stack, since a chain can be as long as the plan.
+pub fn Graph.dependency_order(self, cuts: Cuts) -> List<Size> {
+  proved require @are_in_circles(cuts)
   claim terminates
   claim has_each_once(result, @task_count())
   claim @puts_leaders_first(result)
@@ -227,7 +228,7 @@ pub fn Graph.dependency_order(self) -> List<Size> {
           is_entered[task] = true
           spec below = steps
           steps.push(:leave(task))
-          @push_leaders(task, is_entered, edit steps)
+          @push_leaders(task, cuts, is_entered, edit steps)
           proof entering(self, order, below, was_entered, task, steps[below.size + 1..])
         } else {
           proof skipping(self, order, steps, is_entered, task)
@@ -239,11 +240,13 @@ pub fn Graph.dependency_order(self) -> List<Size> {
   order
 }
 
-fn Graph.push_leaders(self, task: Size, is_entered: [Bool], edit steps: List<Step>) {
+fn Graph.push_leaders(self, task: Size, cuts: Cuts, is_entered: [Bool], edit steps: List<Step>) {
+  proved require @are_in_circles(cuts)
   claim (old steps).is_prefix_of(steps)
-  claim enters_leaders(steps[old steps.size..], @links(task), is_entered)
+  claim @enters_leaders(steps[old steps.size..], task, is_entered)
 
   for edge in @edges_of(task) {
-    if not is_entered[edge.leader] { steps.push(:enter(edge.leader)) }
+    if is_entered[edge.leader] or cuts.has((edge.leader, task)) { continue }
+    steps.push(:enter(edge.leader))
   }
 }

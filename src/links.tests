@@ -47,15 +47,40 @@ fn leads_to(pairs: [(Few, Few)], first: Int, last: Int) -> Bool {
   reached.has(last)
 }
 
-test "every task comes once, and after each leader that's not in a circle with it" (
-  pairs: List<(Few, Few)>,
-) {
+fn linked(pairs: [(Few, Few)]) -> Graph {
   var lines = List.filled_by(7, task => "t{task} 0 1")
   for (follower, leader) in pairs { lines[follower].add(" after:t{leader}") }
-  order = graph_of(lines.join("\n")).0.dependency_order()
+  graph_of(lines.join("\n")).0
+}
+
+test "every task comes once, and after each leader that's not in a circle with it" (
+  pairs: List<(Few, Few)>,
+  starts: [Time; 7],
+) {
+  graph = linked(pairs)
+  order = graph.dependency_order(each(Set(), graph.backward_links(starts)))
 
   expect order.sorted() == [0, 1, 2, 3, 4, 5, 6]
   for (follower, leader) in pairs {
     expect try order.find(leader) < try order.find(follower) or leads_to(pairs, follower, leader)
   }
+}
+
+test "the links that are cut are those in a circle whose leader starts later" (
+  pairs: List<(Few, Few)>,
+  starts: [Time; 7],
+) {
+  var expected: Cuts = Set()
+  for (follower, leader) in pairs {
+    if starts[leader] > starts[follower] and leads_to(pairs, follower, leader) {
+      expected.add((leader, follower))
+    }
+  }
+
+  expect linked(pairs).backward_links(starts) == expected
+}
+
+test "a task that has no start yet goes by its latest leader's" {
+  graph = linked([(1, 0), (2, 1), (3, 2), (0, 3), (2, 0)])
+  expect graph.backward_links([-20, -10]) == Set.of([(3, 0)])
 }

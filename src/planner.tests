@@ -127,7 +127,8 @@ pub fn add_stray_link(edit rng: random.Rng, edit jobs: [Job], starts: [Int]) {
 
 // How many jobs start before one of their leaders does.
 pub fn count_early_jobs(jobs: [Job], starts: [Int]) -> Int {
-  List.filled_by(jobs.size, at => at)
+  List
+    .filled_by(jobs.size, at => at)
     .count(at => bonds(jobs, at).any(bond => starts[bond.leader] > starts[at]))
 }
 

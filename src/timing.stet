@@ -109,7 +109,7 @@ fn Baseline.walk(take self, catalog: Catalog, draft: Draft) -> Walk {
 
   var graph = Graph.new(catalog, draft.tasks, @queues)
   graph.allow(@overlaps, draft.tasks)
-  Walk.new(graph, take @pasts, take @starts)
+  Walk.new(graph, Set(), take @pasts, take @starts)
 }
 
 // Returns what the receiver has to be told, to arrive at the `actual` starts of the draft's tasks.

@@ -6,7 +6,7 @@
 part proofs/walk
 
 import ./forecast { Habit, Past, Ready, predict }
-import ./links { Graph, has_each_once }
+import ./links { Cuts, Graph, has_each_once }
 import ./plan { Time }
 
 // A task starts `amount` later than predicted.
@@ -20,11 +20,16 @@ pub type Walk {
 }
   claim has_each_once(@order, @starts.size) and @graph.puts_leaders_first(@order)
 
-pub fn Walk.new(take graph: Graph, take pasts: List<Past>, take starts: List<Time>) -> Walk {
-  proved require graph.task_count() == starts.size
+pub fn Walk.new(
+  take graph: Graph,
+  cuts: Cuts,
+  take pasts: List<Past>,
+  take starts: List<Time>,
+) -> Walk {
+  proved require graph.task_count() == starts.size, graph.are_in_circles(cuts)
   claim result.task_count() == starts.size
 
-  order = graph.dependency_order()
+  order = graph.dependency_order(cuts)
   Walk { graph, order, pasts, starts }
 }
 

@@ -33,24 +33,27 @@ spec fn Graph.is_chain(self, steps: [Step]) -> Bool {
   }
 }
 
-// Each of a task's leaders will have been entered by the time that it's left.
+// Each of a task's leaders will have been entered by the time that it's left, or is in its circle.
 spec fn Graph.covers_leaders(self, steps: [Step], is_entered: [Bool]) -> Bool {
   every at, step in steps {
     if step is :leave(task) {
       every edge in @links(task) {
         is_entered.get(edge.leader) == true
+          or @waits_for(edge.leader, task)
           or any later in at + 1..steps.size { steps[later] == :enter(edge.leader) }
       }
     }
   }
 }
 
-spec fn enters_leaders(steps: [Step], edges: [Edge], is_entered: [Bool]) -> Bool {
+spec fn Graph.enters_leaders(self, steps: [Step], task: Size, is_entered: [Bool]) -> Bool {
   (every step in steps {
-    any edge in edges { step == :enter(edge.leader) }
+    any edge in @links(task) { step == :enter(edge.leader) }
   })
-    and every edge in edges {
-      is_entered.get(edge.leader) == true or steps.has(:enter(edge.leader))
+    and every edge in @links(task) {
+      is_entered.get(edge.leader) == true
+        or @waits_for(edge.leader, task)
+        or steps.has(:enter(edge.leader))
     }
 }
 
@@ -82,7 +85,7 @@ proof fn entering(
 ) {
   require graph.is_searching(order, steps + [:enter(task)], is_entered),
     is_entered.get(task) == false
-  require enters_leaders(leaders, graph.links(task), is_entered.with_item_at(task, true))
+  require graph.enters_leaders(leaders, task, is_entered.with_item_at(task, true))
   claim graph.is_searching(
     order,
     steps + [:leave(task)] + leaders,
