@@ -87,7 +87,7 @@ test "this build applies the first build's patches" {
 
 test "this build makes the patches that the first build applies" {
   recording = recordings[each(0..recordings.size)]
-  expect codec.hex(delta.diff(recording.old_text, recording.new_text)) == recording.hex
+  expect codec.hex(delta.diff(recording.old_text, recording.new_text, :first)) == recording.hex
 }
 
 // The digest below depends on every draw from here on, so no other test shares these helpers.
@@ -144,7 +144,7 @@ test "a thousand tangled revisions get the first build's patches, and are rebuil
     var rows = List<Row>()
     for id in 0..rng.below(14) { rows.push(drawn_row(edit rng, id)) }
     (old_text, new_text) = (text_of(rows), text_of(drawn_revision(edit rng, rows)))
-    bytes = delta.diff(old_text, new_text)
+    bytes = delta.diff(old_text, new_text, :first)
     expect delta.apply(old_text, bytes) == new_text.bytes
     digest = xxh.xxh64(bytes, digest)
   }

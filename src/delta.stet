@@ -4,7 +4,7 @@ import ./lines { Order }
 import ./patch { Patch }
 import ./plan { BadLine, Catalog, Task, Time }
 import ./roster { Draft, Edits }
-import ./timing { Surprises }
+import ./timing { Format, Surprises }
 
 pub type BadPlan = old_plan(BadLine) | new_plan(BadLine)
 
@@ -14,13 +14,14 @@ pub table Refusal | message: Str {
   damaged         | "the patch is damaged"
 }
 
-// Returns the patch that turns the first plan into the second.
-pub fn diff(old_text: [u8], new_text: [u8]) -> List<u8> fails BadPlan {
+// Returns the patch that turns the first plan into the second, in no later format than the
+// `newest`.
+pub fn diff(old_text: [u8], new_text: [u8], newest: Format = :second) -> List<u8> fails BadPlan {
   claim terminates
   claim if succeeds { rebuilds(old_text, result, new_text) }
-  claim if succeeds { result == compare(old_text, new_text).encode() }
+  claim if succeeds { result == compare(old_text, new_text, newest).encode() }
 
-  bytes = compare(old_text, new_text).encode()
+  bytes = compare(old_text, new_text, newest).encode()
   if not rebuilds(old_text, bytes, new_text) { panic("a patch didn't rebuild its own plan") }
   bytes
 }
@@ -31,7 +32,7 @@ fn rebuilds(old_text: [u8], bytes: [u8], new_text: [u8]) -> Bool {
   rebuilt == new_text
 }
 
-fn compare(old_text: [u8], new_text: [u8]) -> Patch fails BadPlan {
+fn compare(old_text: [u8], new_text: [u8], newest: Format = :second) -> Patch fails BadPlan {
   // The patch has just the surprises that were found, so the claims of `find` are true of it.
   claim if succeeds {
     last Surprises.find returned found and result.surprises == found
@@ -57,7 +58,7 @@ fn compare(old_text: [u8], new_text: [u8]) -> Patch fails BadPlan {
     old_check: u32.wrap(old_hash),
     new_check: new_check(old_hash, new_text),
     edits,
-    surprises: Surprises.find(catalog, before.tasks, draft, starts),
+    surprises: Surprises.find(newest, catalog, before.tasks, draft, starts),
     lines: Order.find(catalog, draft.tasks, starts, order),
   }
 }

@@ -304,6 +304,7 @@ type Tampering =
   | reword(Few, Cut)
   | add(Cut)
   | reorder_queue(Few, Shift)
+  | format(Format)
   | habit(forecast.Habit)
   | correct(Few, Amount)
   | sort(lines.Sorting)
@@ -337,6 +338,7 @@ fn tamper(edit changes: Patch, tampering: Tampering) {
       surprises.queues.retain(other => other.member < member)
       surprises.queues.push(QueueChange { member, moves: list })
     }
+    :format(format) => surprises.format = format
     :habit(habit) => surprises.habit = habit
     :correct(task, size) => {
       amount: Int = match size {

@@ -5,6 +5,7 @@ import io
 import system
 import ./delta { Refusal }
 import ./report
+import ./timing { Format }
 
 // The only way that a file changes is that it's replaced whole.
 claim never uses files except [files.read, write, revise]
@@ -19,6 +20,7 @@ data Diff {
   old_plan: cli.File,
   new_plan: cli.FileOrDash,  // or - for standard input
   out: cli.File?,            // save the patch here, instead of printing it
+  first_format: Bool,        // make a patch that the first builds can apply, even if it's larger
 }
 
 data Apply {
@@ -35,7 +37,7 @@ data Explain {
 Command is cli.Cli
 
 Diff is cli.Cli {
-  old_plan as "OLD", new_plan as "NEW", out as "-o --out PATCH"
+  old_plan as "OLD", new_plan as "NEW", out as "-o --out PATCH", first_format as "--first-format"
 }
 
 Apply is cli.Cli { old_plan as "OLD", patch as "PATCH", out as "-o --out NEW" }
@@ -116,7 +118,8 @@ fn run_diff(command: Diff) {
 
   old_text = read(command.old_plan.path(), command.out)
   new_text = read(command.new_plan.path(), command.out)
-  patch = delta.diff(old_text, new_text) catch e {
+  newest: Format = if command.first_format { :first } else { :second }
+  patch = delta.diff(old_text, new_text, newest) catch e {
     (file, line) = match e {
       :old_plan(line) => (command.old_plan.text(), line)
       :new_plan(line) => (command.new_plan.text(), line)

@@ -1,7 +1,7 @@
 // These tests run the real main on a simulated machine.
 import server/scenarios {
-  CommandResult, check_all_or_nothing, check_concurrent, read_file, read_file_bytes, run_command,
-  start_command,
+  write_file, CommandResult, check_all_or_nothing, check_concurrent, read_file, read_file_bytes,
+  run_command, start_command,
 }
 
 const planned = "# Day 1\nwake 0 10 crew:ana\neat 10 20 crew:ana\ncall 35 5 after:eat+5\n"
@@ -36,6 +36,20 @@ test "explain names the cause" with scenarios {
     }
 
     expect run_command("explain old new") == failed(1, "new: this isn't a patch")
+  })
+}
+
+test "--first-format makes a patch for the first builds, at the cost of corrections"
+    with scenarios {
+  with_tool(() => {
+    write_file("old", "a 0 10 after:d\nb 10 5 after:a\nc 10 5 after:a\nd 15 5 after:b after:c\n")
+    write_file("new", "a 7 10 after:d\nb 17 5 after:a\nc 17 5 after:a\nd 22 5 after:b after:c\n")
+    (option, format, count) =
+      each(("", 0xc6, "1 correction"), ("--first-format", 0xc5, "2 corrections"))
+    expect run_command("diff old new -o patch {option}") == CommandResult {}
+    expect read_file_bytes("patch") is some(bytes) and bytes[0] == format
+    expect run_command("explain old patch").stdout.contains(count)
+    expect run_command("apply old patch").stdout == read_file("new")
   })
 }
 

@@ -1,6 +1,6 @@
 // A patch's contents, and its bytes. Numbers are in the codes of codes.stet.
 //
-//     8 bits       the format, 0xc5
+//     8 bits       the format, 0xc5 or 0xc6, which differ only in their predictions
 //     32 bits      the old plan's check
 //     32 bits      the new plan's check
 //     preamble     a bit, and a splice if it's 1
@@ -22,18 +22,23 @@ import ./forecast { Habit }
 import ./lines { Order, Sorting }
 import ./moves { Move }
 import ./roster { Edits, Rewording, Splice }
-import ./timing { QueueChange, Surprises }
+import ./timing { Format, QueueChange, Surprises }
 import ./walk { Correction }
 
-const format: u8 = 0xc5
+table byte_of(format: Format) -> u8 {
+  :first  => 0xc5
+  :second => 0xc6
+}
+
+fn format_of(byte: u8) -> Format? { Format.all.first_where(format => byte_of(format) == byte) }
 
 pub data Patch { old_check: u32, new_check: u32, edits: Edits, surprises: Surprises, lines: Order }
 
-pub fn is_patch(input: [u8]) -> Bool { input.first() == format }
+pub fn is_patch(input: [u8]) -> Bool { input.first() is some(byte) and format_of(byte) is not none }
 
 pub fn Patch.encode(self) -> List<u8> {
   var out = Writer.new()
-  out.field(format, 8)
+  out.field(byte_of(@surprises.format), 8)
   out.field(@old_check, 32)
   out.field(@new_check, 32)
   write_edits(edit out, @edits)
@@ -48,12 +53,12 @@ pub fn decode(bytes: [u8]) -> Patch fails Malformed {
   claim terminates
 
   var input = Reader.new(bytes)
-  if input.field(8) != format { fail Malformed {} }
+  format = format_of(u8(input.field(8))) else fail Malformed {}
   patch = Patch {
     old_check: u32(input.field(32)),
     new_check: u32(input.field(32)),
     edits: read_edits(edit input),
-    surprises: read_surprises(edit input),
+    surprises: read_surprises(edit input, format),
     lines: read_order(edit input),
   }
 
@@ -118,8 +123,8 @@ fn write_surprises(edit out: Writer, surprises: Surprises) {
   }
 }
 
-fn read_surprises(edit input: Reader) -> Surprises {
-  var surprises = Surprises {}, next: Size = 0
+fn read_surprises(edit input: Reader, format: Format) -> Surprises {
+  var surprises = Surprises { format }, next: Size = 0
   for _ in 0..input.size() {
     member = read_rising(edit input, edit next)
     surprises.queues.push(QueueChange { member, moves: read_moves(edit input) })

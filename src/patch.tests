@@ -21,6 +21,7 @@ fn with_every_part() -> Patch {
       added: [splice, splice],
     },
     surprises: Surprises {
+      format: :second,
       queues: [QueueChange { member: 1, moves: list }, QueueChange { member: 2, moves: list }],
       habit: :keep_slack,
       corrections: List.filled_by(5, at => Correction { task: at * at, amount: amounts[at] }),
@@ -52,7 +53,7 @@ test "a patch that's cut short anywhere, or too long, is refused" {
 
 test "a list that claims to be huge is refused at once" {
   var out = Writer.new()
-  out.field(format, 8)
+  out.field(byte_of(:first), 8)
   out.field(0, 64)
   out.field(0, 1)
   out.size(1 << 55)

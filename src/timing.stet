@@ -10,8 +10,14 @@ import ./walk { Correction, Walk }
 // A crew member does their tasks in another order, or has a new one that isn't their last.
 pub data QueueChange { member: Size, moves: List<Move> }
 
+// The predictions are a part of a patch's format. These differ only where there's a circle.
+pub type Format =
+  | first   // A circle is cut wherever the walk happens to close it.
+  | second  // A circle is cut at its links to tasks that started later.
+
 // Both lists are rising, by member and by task.
 pub data Surprises {
+  format: Format = :first,
   queues: List<QueueChange> = [],
   habit: Habit = :push_and_pull,
   corrections: List<Correction> = [],
@@ -103,17 +109,25 @@ fn change_queues(edit queues: Queues, changes: [QueueChange]) -> Bool {
 }
 
 // The walk through the new plan, once the queues are in their new order.
-fn Baseline.walk(take self, catalog: Catalog, draft: Draft) -> Walk {
+fn Baseline.walk(take self, format: Format, catalog: Catalog, draft: Draft) -> Walk {
   proved require @starts.size == draft.tasks.size
   claim result.task_count() == draft.tasks.size
 
   var graph = Graph.new(catalog, draft.tasks, @queues)
   graph.allow(@overlaps, draft.tasks)
-  Walk.new(graph, Set(), take @pasts, take @starts)
+  cuts = if format == :first { Set() } else { graph.backward_links(@starts[..@pasts.size]) }
+  Walk.new(graph, cuts, take @pasts, take @starts)
 }
 
 // Returns what the receiver has to be told, to arrive at the `actual` starts of the draft's tasks.
-pub fn Surprises.find(catalog: Catalog, before: [Task], draft: Draft, actual: [Time]) -> Surprises {
+// Every build can read the first format, so the `newest` is only used if it saves corrections.
+pub fn Surprises.find(
+  newest: Format,
+  catalog: Catalog,
+  before: [Task],
+  draft: Draft,
+  actual: [Time],
+) -> Surprises {
   require actual.size == draft.tasks.size
 
   // The receiver arrives at just those starts.
@@ -124,17 +138,32 @@ pub fn Surprises.find(catalog: Catalog, before: [Task], draft: Draft, actual: [T
     received is some(walk) and walk.needs(result.habit, result.corrections, actual)
   }
 
+  first = find_in(:first, catalog, before, draft, actual)
+  if newest == :first or first.corrections.is_empty() { return first }
+  other = find_in(newest, catalog, before, draft, actual)
+  if other.corrections.size < first.corrections.size { other } else { first }
+}
+
+fn find_in(
+  format: Format,
+  catalog: Catalog,
+  before: [Task],
+  draft: Draft,
+  actual: [Time],
+) -> Surprises {
+  require actual.size == draft.tasks.size
+
   var baseline = Baseline.new(catalog, before, draft)
   queues = sort_queues(edit baseline.queues, draft.tasks, actual)
-  (habit, corrections) = baseline.walk(catalog, draft).correct(actual)
-  Surprises { queues, habit, corrections }
+  (habit, corrections) = baseline.walk(format, catalog, draft).correct(actual)
+  Surprises { format, queues, habit, corrections }
 }
 
 // Returns the receiver's walk, or none if the changes to the queues don't fit the draft.
 pub fn Surprises.walk(self, catalog: Catalog, before: [Task], draft: Draft) -> Walk? {
   var baseline = Baseline.new(catalog, before, draft)
   if not change_queues(edit baseline.queues, @queues) { return none }
-  baseline.walk(catalog, draft)
+  baseline.walk(@format, catalog, draft)
 }
 
 // Returns the start of each of the draft's tasks, or none if the surprises don't fit it.
