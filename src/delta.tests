@@ -219,6 +219,12 @@ test "a delay is the only correction, though a stray link closes several circles
   expect corrections_between(jobs, [0, 10, 10, 10, 15], [7, 17, 17, 17, 22]) == [("t0", 7)]
 }
 
+test "tasks that take no time are pushed in the order of their links, and not of their lines" {
+  old_text = "eva 0 10 crew:ana\nlog 10 0 crew:ana after:seal\nseal 10 0 crew:ana\n"
+  new_text = "eva 7 10 crew:ana\nlog 17 0 crew:ana after:seal\nseal 17 0 crew:ana\n"
+  expect corrections_in(old_text, new_text) == 1
+}
+
 type Change = resize | remove | link | reassign | insert | postpone
 
 test "what other edits push or pull needs no correction" (seed: u32, changes: List<Change>) {
