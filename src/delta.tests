@@ -225,6 +225,21 @@ test "tasks that take no time are pushed in the order of their links, and not of
   expect corrections_in(old_text, new_text) == 1
 }
 
+test "a delay is the only correction in a plan with milestones, old or new" (seed: u32) {
+  var rng = random.new(seed), jobs = random_jobs(edit rng, 30)
+  planner.make_milestones(edit rng, edit jobs)
+  for edit job in jobs {
+    if job.duration > 0 and rng.chance(0.2) { job.not_before = rng.below(300) }
+  }
+
+  var delayed = copy jobs
+  delayed[0].not_before = 1 + rng.below(200)
+  expect correction_count(jobs, delayed) == 1
+
+  // The revision adds some of the milestones, too.
+  expect correction_count(jobs.filter(job => job.duration > 0 or rng.chance(0.7)), delayed) == 1
+}
+
 type Change = resize | remove | link | reassign | insert | postpone
 
 test "what other edits push or pull needs no correction" (seed: u32, changes: List<Change>) {

@@ -25,6 +25,16 @@ pub fn random_jobs(edit rng: random.Rng, count: Size) -> List<Job> {
   jobs
 }
 
+// Has about half of the jobs take no time. Each is linked to follow its crew's previous jobs, since
+// nothing else in a plan's text could say which of two that start together comes first.
+pub fn make_milestones(edit rng: random.Rng, edit jobs: [Job]) {
+  for at in 1..jobs.size {
+    if rng.chance(0.5) { continue }
+    jobs[at].duration = 0
+    for leader in crew_leaders(jobs, at) { jobs[at].follows.push((jobs[leader].id, 0)) }
+  }
+}
+
 // Starts each job as soon as it can. A crew member takes their jobs in the order of the list.
 pub fn schedule(jobs: [Job]) -> List<Int> {
   var starts = List<Int>()
