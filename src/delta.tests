@@ -233,7 +233,7 @@ test "a delay is the only correction in a plan with milestones, old or new" (see
   }
 
   var delayed = copy jobs
-  delayed[0].not_before = 1 + rng.below(200)
+  delayed[0].not_before += 1 + rng.below(200)
   expect correction_count(jobs, delayed) == 1
 
   // The revision adds some of the milestones, too.

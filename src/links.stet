@@ -34,12 +34,22 @@ pub fn Crew.of(catalog: Catalog, tasks: [Task]) -> Crew {
 }
 
 // Sorts a queue by start. Of two tasks that start together the shorter comes first, so that one
-// that takes no time isn't seen to overlap the other.
-pub fn sort_queue(edit queue: [Size], tasks: [Task], starts: [Time]) {
+// that takes no time isn't seen to overlap the other. If they still tie, the ranks decide.
+pub fn sort_queue(edit queue: [Size], tasks: [Task], starts: [Time], ranks: [Size]) {
   claim is_permutation(queue, old queue)
 
-  if queue.is_sorted_by(task => (starts[task], tasks[task].duration)) { return }
-  queue.sort_by(task => (starts[task], tasks[task].duration))
+  if queue.is_sorted_by(task => (starts[task], tasks[task].duration, ranks[task])) { return }
+  queue.sort_by(task => (starts[task], tasks[task].duration, ranks[task]))
+}
+
+// Returns each task's rank, which is its place in `order`, except that it comes after any task that
+// starts with it and that it's linked to follow.
+pub fn rank_by_links(catalog: Catalog, tasks: [Task], starts: [Time], order: [Size]) -> List<Size> {
+  var graph = Graph.new(catalog, order.map(task => tasks[task]), [])
+  graph.keep_ties(order.map(task => starts[task]))
+  var ranks = List<Size>.filled(tasks.size, 0)
+  for rank, at in graph.dependency_order(Set()) { ranks[order[at]] = rank }
+  ranks
 }
 
 type Offset = Int where -4 * max_time <= it <= 2 * max_time
@@ -86,6 +96,18 @@ pub fn Graph.new(catalog: Catalog, tasks: [Task], queues: Queues) -> Graph {
 fn Graph.add(edit self, follower: Size, edge: Edge) {
   @edges[@ends[follower]] = edge
   @ends[follower] += 1
+}
+
+// Drops every link but those between tasks that start together.
+fn Graph.keep_ties(edit self, starts: [Time]) {
+  for follower, start in starts {
+    (first, end) = (@firsts[follower], @ends[follower])
+    @ends[follower] = first
+    for at in first..end {
+      edge = @edges[at]
+      if starts[edge.leader] == start { @add(follower, edge) }
+    }
+  }
 }
 
 pub spec fn Graph.task_count(self) -> Int { @firsts.size }

@@ -3,7 +3,8 @@ fn graph_of(text: Str) -> (Graph, List<Time>) {
   tasks = catalog.read_plan(text).tasks
   starts = tasks.map(task => task.start)
   var queues = Crew.of(catalog, tasks).queues
-  for edit queue in queues { sort_queue(edit queue, tasks, starts) }
+  ranks = rank_by_links(catalog, tasks, starts, List<Size>.filled_by(tasks.size, task => task))
+  for edit queue in queues { sort_queue(edit queue, tasks, starts, ranks) }
   (Graph.new(catalog, tasks, queues), starts)
 }
 
@@ -31,6 +32,20 @@ test ready_for {
   "t 10 0 crew:ana"          => none
   "t 10 9 crew:ana"          => 15
   "t 50 1 crew:a"            => none
+}
+
+// The ranks of three tasks, which have so far been in the order c, a, b.
+fn ranks_in(text: Str) -> List<Size> {
+  var catalog = Catalog.new()
+  tasks = catalog.read_plan(text).tasks
+  rank_by_links(catalog, tasks, tasks.map(task => task.start), [2, 0, 1])
+}
+
+test ranks_in {
+  "a 0 0\nb 0 0\nc 0 0"                 => [1, 2, 0]
+  "a 0 0 after:b\nb 0 0\nc 0 0"         => [2, 1, 0]
+  "a 0 0 after:b\nb 0 0\nc 0 0 with:a"  => [1, 0, 2]
+  "a 5 0 after:b\nb 0 0\nc 0 0 after:a" => [1, 2, 0]
 }
 
 type Few = Int where 0 <= it < 7

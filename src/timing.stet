@@ -10,10 +10,27 @@ import ./walk { Correction, Walk }
 // A crew member does their tasks in another order, or has a new one that isn't their last.
 pub data QueueChange { member: Size, moves: List<Move> }
 
-// The predictions are a part of a patch's format. These differ only where there's a circle.
-pub type Format =
-  | first   // A circle is cut wherever the walk happens to close it.
-  | second  // A circle is cut at its links to tasks that started later.
+// The predictions are a part of a patch's format. In the first, a crew member's tasks that tie keep
+// the order of their lines, and a circle is cut wherever the walk happens to close it. In the
+// second, ties follow their links, and a circle is cut at its links to tasks that started later.
+pub type Format = first | second
+
+// Returns the ranks that settle ties in a queue. The `order` gives the one that the tasks have so
+// far.
+fn Format.ranks(
+  self,
+  catalog: Catalog,
+  tasks: [Task],
+  starts: [Time],
+  order: fn() -> List<Size>,
+) -> List<Size> {
+  match self {
+    :first => List<Size>.filled(tasks.size, 0)
+    :second => links.rank_by_links(catalog, tasks, starts, order())
+  }
+}
+
+fn list_order(tasks: [Task]) -> List<Size> { List<Size>.filled_by(tasks.size, task => task) }
 
 // Both lists are rising, by member and by task.
 pub data Surprises {
@@ -27,17 +44,19 @@ pub data Surprises {
 type Baseline {
   pasts: List<Past>,   // Only the kept tasks have one.
   starts: List<Time>,  // The old starts, and 0 for each added task.
+  ranks: List<Size>,   // Only the kept tasks have one.
   queues: Queues,      // The kept tasks in their old order, and then the added ones.
   overlaps: Overlaps,
 }
 
-fn Baseline.new(catalog: Catalog, before: [Task], draft: Draft) -> Baseline {
+fn Baseline.new(format: Format, catalog: Catalog, before: [Task], draft: Draft) -> Baseline {
   claim result.starts.size == draft.tasks.size
   claim every queue in result.queues { has_no_repeats(queue) }
 
   old_starts = before.map(task => task.start)
+  old_ranks = format.ranks(catalog, before, old_starts, () => list_order(before))
   var old_queues = Crew.of(catalog, before).queues
-  for edit queue in old_queues { links.sort_queue(edit queue, before, old_starts) }
+  for edit queue in old_queues { links.sort_queue(edit queue, before, old_starts, old_ranks) }
   old_graph = Graph.new(catalog, before, old_queues)
   pasts = draft.origins.map(origin => {
     start = old_starts[origin]
@@ -45,15 +64,24 @@ fn Baseline.new(catalog: Catalog, before: [Task], draft: Draft) -> Baseline {
   })
 
   starts = List<Time>.filled_by(draft.tasks.size, task => pasts.get(task)?.start else 0)
+  ranks = draft.origins.map(origin => old_ranks[origin])
   var queues = Crew.of(catalog, draft.tasks).queues
   for edit queue in queues {
     invariant every each in queues { has_no_repeats(each) }
 
     kept = queue.partition_point(task => task < pasts.size)
-    links.sort_queue(edit queue[..kept], draft.tasks, starts)
+    links.sort_queue(edit queue[..kept], draft.tasks, starts, ranks)
   }
 
-  Baseline { pasts, starts, queues, overlaps: old_graph.overlaps(before, old_starts) }
+  Baseline { pasts, starts, ranks, queues, overlaps: old_graph.overlaps(before, old_starts) }
+}
+
+// The order that all the queues are in: the kept tasks by their old starts, and then the added
+// ones.
+fn Baseline.order(self, tasks: [Task]) -> List<Size> {
+  var order = list_order(tasks)
+  links.sort_queue(edit order[..@pasts.size], tasks, @starts, @ranks)
+  order
 }
 
 // Whether the changes, of which a member has at most one, turn the first queues into the second.
@@ -70,7 +98,12 @@ spec fn lead_to(changes: [QueueChange], before: [List<Size>], after: [List<Size>
 }
 
 // Puts the queues in the order of the `actual` starts, and returns what that changed.
-fn sort_queues(edit queues: Queues, tasks: [Task], actual: [Time]) -> List<QueueChange> {
+fn sort_queues(
+  edit queues: Queues,
+  tasks: [Task],
+  actual: [Time],
+  ranks: [Size],
+) -> List<QueueChange> {
   proved require every queue in queues { has_no_repeats(queue) }
   claim lead_to(result, old queues, queues)
 
@@ -81,7 +114,7 @@ fn sort_queues(edit queues: Queues, tasks: [Task], actual: [Time]) -> List<Queue
 
     edit queue = queues[member]
     expected = copy queue
-    links.sort_queue(edit queue, tasks, actual)
+    links.sort_queue(edit queue, tasks, actual, ranks)
     if queue != expected {
       changes.push(QueueChange { member, moves: moves.between(expected, queue, edit scratch) })
     }
@@ -153,15 +186,16 @@ fn find_in(
 ) -> Surprises {
   require actual.size == draft.tasks.size
 
-  var baseline = Baseline.new(catalog, before, draft)
-  queues = sort_queues(edit baseline.queues, draft.tasks, actual)
+  var baseline = Baseline.new(format, catalog, before, draft)
+  ranks = format.ranks(catalog, draft.tasks, actual, () => baseline.order(draft.tasks))
+  queues = sort_queues(edit baseline.queues, draft.tasks, actual, ranks)
   (habit, corrections) = baseline.walk(format, catalog, draft).correct(actual)
   Surprises { format, queues, habit, corrections }
 }
 
 // Returns the receiver's walk, or none if the changes to the queues don't fit the draft.
 pub fn Surprises.walk(self, catalog: Catalog, before: [Task], draft: Draft) -> Walk? {
-  var baseline = Baseline.new(catalog, before, draft)
+  var baseline = Baseline.new(@format, catalog, before, draft)
   if not change_queues(edit baseline.queues, @queues) { return none }
   baseline.walk(@format, catalog, draft)
 }
