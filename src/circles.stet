@@ -24,14 +24,22 @@ pub fn Graph.backward_links(self, starts: [Time]) -> Cuts {
 
   // This is Kosaraju's method. Each group of circles gets a head, which all its tasks wait for.
   // The second search finds the same groups, and shows that the head waits for them too.
-  below = first_to_reach(followers_of(leaders), order.reversed())
+  followers = followers_of(leaders)
+  below = first_to_reach(followers, order.reversed())
   above = first_to_reach(leaders, order.filter(task => below[task] == task))
 
   var cuts: Cuts = Set()
+  proof leaders_are_waited_for(self, leaders)
   for task, list in leaders {
+    invariant @are_in_circles(cuts)
+
     head = above[task] else continue
     for leader in list {
-      if below[leader] == head and times[leader] > times[task] { cuts.add((leader, task)) }
+      invariant @are_in_circles(cuts)
+
+      if below[leader] != head or times[leader] <= times[task] { continue }
+      proof waits_by_way_of(self, leaders, followers, leader, head, task)
+      cuts.add((leader, task))
     }
   }
 
@@ -39,9 +47,15 @@ pub fn Graph.backward_links(self, starts: [Time]) -> Cuts {
 }
 
 fn followers_of(leaders: [List<Size>]) -> List<List<Size>> {
+  claim turns_around(result, leaders)
+
   var followers = List.filled(leaders.size, List<Size>())
   for task, list in leaders {
-    for leader in list { followers[leader].push(task) }
+    for leader in list {
+      invariant turns_around(followers, leaders)
+
+      followers[leader].push(task)
+    }
   }
 
   followers
@@ -49,10 +63,19 @@ fn followers_of(leaders: [List<Size>]) -> List<List<Size>> {
 
 // Returns, for each task, the first of the `roots` that leads to it by way of `next`.
 fn first_to_reach(next: [List<Size>], roots: [Size]) -> List<Size?> {
+  claim are_reached(result, next)
+
   var found = List<Size?>.filled(next.size, none), waiting = List<Size>()
   for root in roots {
+    invariant waiting.is_empty() and are_reached(found, next)
+
     waiting.push(root)
-    while waiting.pop() is some(task) {
+    loop {
+      invariant are_reached(found, next) and (root < next.size or waiting == [root])
+      invariant every task in waiting { task >= next.size or reaches(next, root, task) }
+      decreases (found.count(finder => finder is none), waiting.size)
+
+      task = waiting.pop() else break
       if found[task] is not none { continue }
       found[task] = root
       waiting.extend(next[task])

@@ -1,6 +1,6 @@
 // Turns a plan's links into a graph, and finds the order in which to walk it. A task is known here
 // by its position in the list of tasks.
-part circles, proofs/links
+part circles, proofs/circles, proofs/links
 
 import ./forecast { Ready }
 import ./moves { has_no_repeats }
