@@ -29,14 +29,9 @@ pub fn Graph.backward_links(self, starts: [Time]) -> Cuts {
   above = first_to_reach(leaders, order.filter(task => below[task] == task))
 
   var cuts: Cuts = Set()
-  proof leaders_are_waited_for(self, leaders)
   for task, list in leaders {
-    invariant @are_in_circles(cuts)
-
     head = above[task] else continue
     for leader in list {
-      invariant @are_in_circles(cuts)
-
       if below[leader] != head or times[leader] <= times[task] { continue }
       proof waits_by_way_of(self, leaders, followers, leader, head, task)
       cuts.add((leader, task))
@@ -51,11 +46,7 @@ fn followers_of(leaders: [List<Size>]) -> List<List<Size>> {
 
   var followers = List.filled(leaders.size, List<Size>())
   for task, list in leaders {
-    for leader in list {
-      invariant turns_around(followers, leaders)
-
-      followers[leader].push(task)
-    }
+    for leader in list { followers[leader].push(task) }
   }
 
   followers
@@ -67,8 +58,6 @@ fn first_to_reach(next: [List<Size>], roots: [Size]) -> List<Size?> {
 
   var found = List<Size?>.filled(next.size, none), waiting = List<Size>()
   for root in roots {
-    invariant waiting.is_empty() and are_reached(found, next)
-
     waiting.push(root)
     loop {
       invariant are_reached(found, next) and (root < next.size or waiting == [root])

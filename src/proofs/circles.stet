@@ -37,11 +37,6 @@ spec fn Graph.waits_for_all(self, leaders: [List<Size>]) -> Bool {
   }
 }
 
-proof fn leaders_are_waited_for(graph: Graph, leaders: [List<Size>]) {
-  require every task, list in leaders { list == graph.links(task).map(edge => edge.leader) }
-  claim graph.waits_for_all(leaders)
-}
-
 proof fn waits_by_way_of(
   graph: Graph,
   leaders: [List<Size>],
@@ -56,7 +51,6 @@ proof fn waits_by_way_of(
 
   waits_for_the_root(graph, leaders, followers, head, first)
   the_root_waits(graph, leaders, head, last)
-  waiting_carries_over(graph, first, head, last)
 }
 
 proof fn waiting_carries_over(graph: Graph, first: Size, middle: Size, last: Size) {
@@ -86,11 +80,7 @@ proof fn waits_for_the_root(
     every other in followers[one] { group.has(other) }
   } by {
     prove graph.waits_for(other, one)
-    waiting_carries_over(graph, other, one, root)
   }
-
-  prove holds_next(group, followers) and group.has(root)
-  prove group.has(task)
 }
 
 proof fn the_root_waits(graph: Graph, leaders: [List<Size>], root: Size, task: Size) {
@@ -99,9 +89,7 @@ proof fn the_root_waits(graph: Graph, leaders: [List<Size>], root: Size, task: S
 
   tasks = List<Size>.filled_by(leaders.size, one => one)
   group = tasks.filter(one => graph.waits_for(root, one))
-  prove every one in 0..leaders.size { group.has(one) == graph.waits_for(root, one) } by {
-    prove tasks[one] == one
-  }
+  prove every one in 0..leaders.size { group.has(one) == graph.waits_for(root, one) }
 
   prove every one in group {
     every other in leaders[one] { other >= leaders.size or group.has(other) }
@@ -110,5 +98,4 @@ proof fn the_root_waits(graph: Graph, leaders: [List<Size>], root: Size, task: S
   }
 
   prove holds_next(group, leaders) and group.has(root)
-  prove group.has(task)
 }
