@@ -240,6 +240,12 @@ test "a delay is the only correction in a plan with milestones, old or new" (see
   expect correction_count(jobs.filter(job => job.duration > 0 or rng.chance(0.7)), delayed) == 1
 }
 
+test "a milestone that marks the start of its crew member's task is pushed with it" {
+  old_text = "air 0 10\neva 10 60 crew:ana after:air\ncall 10 0 crew:ana with:eva\n"
+  new_text = "air 7 10\neva 17 60 crew:ana after:air\ncall 17 0 crew:ana with:eva\n"
+  expect corrections_in(old_text, new_text) == 1
+}
+
 type Change = resize | remove | link | reassign | insert | postpone
 
 test "what other edits push or pull needs no correction" (seed: u32, changes: List<Change>) {
