@@ -246,6 +246,23 @@ test "a milestone that marks the start of its crew member's task is pushed with 
   expect corrections_in(old_text, new_text) == 1
 }
 
+test "a delay is the only correction, however many milestones mark the tasks' starts" (seed: u32) {
+  var rng = random.new(seed)
+  jobs = random_jobs(edit rng, 20)
+  was = schedule(jobs)
+  marked = List.filled_by(rng.below(20), _ => rng.below(jobs.size))
+  markers = List.filled_by(marked.size, at => {
+    Job { id: jobs.size + at, duration: 0, joins: [(marked[at], 0)], crew: jobs[marked[at]].crew }
+  })
+
+  moved = rng.below(jobs.size)
+  delayed = planner.replan(:closes_gaps, jobs, was, moved, was[moved] + 1 + rng.below(200))
+  early = planner.text_at(jobs + markers, was + marked.map(job => was[job]))
+  late = planner.text_at(jobs + markers, delayed + marked.map(job => delayed[job]))
+  expect corrections_in(early, late) == 1
+  expect corrections_in(late, early) == 1
+}
+
 type Change = resize | remove | link | reassign | insert | postpone
 
 test "what other edits push or pull needs no correction" (seed: u32, changes: List<Change>) {
