@@ -4,7 +4,7 @@ part circles, proofs/circles, proofs/links
 
 import ./forecast { Ready }
 import ./moves { has_no_repeats }
-import ./plan { Catalog, Name, Task, Time, max_time }
+import ./plan { Catalog, Link, Name, Task, Time, max_time }
 
 // Each crew member's tasks, in the order that they do them. A patch knows a member by their
 // position here, which follows their first mention, since a Name can differ between sender and
@@ -60,8 +60,14 @@ data Edge { leader: Size, offset: Offset }
 // A task's edges are `edges[firsts[task]..ends[task]]`. It has room for one for each of its links.
 pub type Graph { edges: List<Edge>, firsts: List<Size>, ends: List<Size> }
 
-// A link from a task to itself, or to one that isn't in the list, is ignored.
-pub fn Graph.new(catalog: Catalog, tasks: [Task], queues: Queues) -> Graph {
+// A link from a task to itself, or to one that isn't in the list, is ignored. If it
+// `passes_markers`, a task follows its crew member's previous one that isn't a marker of its own.
+pub fn Graph.new(
+  catalog: Catalog,
+  tasks: [Task],
+  queues: Queues,
+  passes_markers: Bool = false,
+) -> Graph {
   claim result.task_count() == tasks.size
 
   var firsts = List<Size>(), room: Size = 0
@@ -84,13 +90,22 @@ pub fn Graph.new(catalog: Catalog, tasks: [Task], queues: Queues) -> Graph {
   }
 
   for queue in queues {
-    for place in 1..queue.size {
-      leader = queue[place - 1]
-      graph.add(queue[place], Edge { leader, offset: tasks[leader].duration })
+    for place, follower in queue {
+      leader = queue[..place].last_where(other => {
+        not (passes_markers and is_marker(catalog, tasks[other], tasks[follower]))
+      }) else continue
+
+      graph.add(follower, Edge { leader, offset: tasks[leader].duration })
     }
   }
 
   graph
+}
+
+// Whether a task takes no time and starts with another, so that it can't hold that one up.
+fn is_marker(catalog: Catalog, marker: Task, marked: Task) -> Bool {
+  marker.duration == 0
+    and catalog.links_of(marker).has(Link { kind: :beside, target: marked.name, lag: 0 })
 }
 
 fn Graph.add(edit self, follower: Size, edge: Edge) {

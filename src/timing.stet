@@ -12,7 +12,8 @@ pub data QueueChange { member: Size, moves: List<Move> }
 
 // The predictions are a part of a patch's format. In the first, a crew member's tasks that tie keep
 // the order of their lines, and a circle is cut wherever the walk happens to close it. In the
-// second, ties follow their links, and a circle is cut at its links to tasks that started later.
+// second, ties follow their links, no task waits for a milestone that marks its start, and a circle
+// is cut at its links to tasks that started later.
 pub type Format = first | second
 
 // Returns the ranks that settle ties in a queue. The `order` gives the one that the tasks have so
@@ -57,7 +58,7 @@ fn Baseline.new(format: Format, catalog: Catalog, before: [Task], draft: Draft) 
   old_ranks = format.ranks(catalog, before, old_starts, () => list_order(before))
   var old_queues = Crew.of(catalog, before).queues
   for edit queue in old_queues { links.sort_queue(edit queue, before, old_starts, old_ranks) }
-  old_graph = Graph.new(catalog, before, old_queues)
+  old_graph = Graph.new(catalog, before, old_queues, passes_markers: format == :second)
   pasts = draft.origins.map(origin => {
     start = old_starts[origin]
     Past { start, ready: old_graph.ready(origin, old_starts).map(ready => Time(min(ready, start))) }
@@ -146,7 +147,7 @@ fn Baseline.walk(take self, format: Format, catalog: Catalog, draft: Draft) -> W
   proved require @starts.size == draft.tasks.size
   claim result.task_count() == draft.tasks.size
 
-  var graph = Graph.new(catalog, draft.tasks, @queues)
+  var graph = Graph.new(catalog, draft.tasks, @queues, passes_markers: format == :second)
   graph.allow(@overlaps, draft.tasks)
   cuts = if format == :first { Set() } else { graph.backward_links(@starts[..@pasts.size]) }
   Walk.new(graph, cuts, take @pasts, take @starts)
