@@ -9,6 +9,17 @@ pub spec fn Graph.are_in_circles(self, cuts: Cuts) -> Bool {
   every cut in cuts { @waits_for(cut.0, cut.1) }
 }
 
+// Whether any task comes before one of its leaders.
+pub fn Graph.is_cut_by(self, order: [Size]) -> Bool {
+  var is_visited = List.filled(order.size, false)
+  for task in order {
+    if @edges_of(task).any(edge => not is_visited[edge.leader]) { return true }
+    is_visited[task] = true
+  }
+
+  false
+}
+
 // Returns the links that are in a circle, and whose leader starts later than its follower. A task
 // past the end of `starts` is taken to start with its latest leader.
 pub fn Graph.backward_links(self, starts: [Time]) -> Cuts {

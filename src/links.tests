@@ -76,6 +76,8 @@ test "every task comes once, and after each leader that's not in a circle with i
   order = graph.dependency_order(each(Set(), graph.backward_links(starts)))
 
   expect order.sorted() == [0, 1, 2, 3, 4, 5, 6]
+  expect graph.is_cut_by(order)
+    == pairs.any(((follower, leader)) => follower != leader and leads_to(pairs, follower, leader))
   for (follower, leader) in pairs {
     expect try order.find(leader) < try order.find(follower) or leads_to(pairs, follower, leader)
   }

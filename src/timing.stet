@@ -172,26 +172,31 @@ pub fn Surprises.find(
     received is some(walk) and walk.needs(result.habit, result.corrections, actual)
   }
 
-  first = find_in(:first, catalog, before, draft, actual)
+  (first, has_circle) = find_in(:first, catalog, before, draft, actual)
   if newest == :first or first.corrections.is_empty() { return first }
-  other = find_in(newest, catalog, before, draft, actual)
+
+  // The formats differ over circles. If the links are as they were, the old plan had none either.
+  if not has_circle and first.queues.is_empty() and draft.tasks == before { return first }
+  (other, _) = find_in(newest, catalog, before, draft, actual)
   if other.corrections.size < first.corrections.size { other } else { first }
 }
 
+// Also returns whether the new plan has a circle.
 fn find_in(
   format: Format,
   catalog: Catalog,
   before: [Task],
   draft: Draft,
   actual: [Time],
-) -> Surprises {
+) -> (Surprises, Bool) {
   require actual.size == draft.tasks.size
 
   var baseline = Baseline.new(format, catalog, before, draft)
   ranks = format.ranks(catalog, draft.tasks, actual, () => baseline.order(draft.tasks))
   queues = sort_queues(edit baseline.queues, draft.tasks, actual, ranks)
-  (habit, corrections) = baseline.walk(format, catalog, draft).correct(actual)
-  Surprises { format, queues, habit, corrections }
+  walk = baseline.walk(format, catalog, draft)
+  (habit, corrections) = walk.correct(actual)
+  (Surprises { format, queues, habit, corrections }, walk.has_circle())
 }
 
 // Returns the receiver's walk, or none if the changes to the queues don't fit the draft.

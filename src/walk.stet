@@ -33,6 +33,8 @@ pub fn Walk.new(
   Walk { graph, order, pasts, starts }
 }
 
+pub fn Walk.has_circle(self) -> Bool { @graph.is_cut_by(@order) }
+
 pub spec fn Walk.task_count(self) -> Int { @starts.size }
 
 // Whether a task is in a circle, or starts anywhere but where its leaders' actual starts predict.
