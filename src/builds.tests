@@ -1,5 +1,5 @@
 // The ground and the station won't always run the same build. These patches were made by the first
-// build that wrote format 0xc5, so don't record them again to get a test to pass. A change to how
+// build that wrote their format, so don't record them again to get a test to pass. A change to how
 // they're read, which includes every detail of the prediction, needs a new format byte.
 import codec
 import random
@@ -90,7 +90,35 @@ test "this build makes the patches that the first build applies" {
   expect codec.hex(delta.diff(recording.old_text, recording.new_text, :first)) == recording.hex
 }
 
-// The digest below depends on every draw from here on, so no other test shares these helpers.
+const second_recordings: List<Recording> = [
+  // A circle is cut at its stray link.
+  Recording {
+    old_text: "a 0 10 after:d\nb 10 5 after:a\nc 10 5 after:a\nd 15 5 after:b after:c\n",
+    new_text: "a 7 10 after:d\nb 17 5 after:a\nc 17 5 after:a\nd 22 5 after:b after:c\n",
+    hex: "c6b26af0435effdf8c7d4bb0",
+  },
+  // Milestones that tie follow their links.
+  Recording {
+    old_text: "eva 0 10 crew:ana\nlog 10 0 crew:ana after:seal\nseal 10 0 crew:ana\n",
+    new_text: "eva 7 10 crew:ana\nlog 17 0 crew:ana after:seal\nseal 17 0 crew:ana\n",
+    hex: "c66e63500d1b5e092b7d4bb0",
+  },
+  // A task doesn't wait for its marker.
+  Recording {
+    old_text: "air 0 10\neva 10 60 crew:ana after:air\ncall 10 0 crew:ana with:eva\n",
+    new_text: "air 7 10\neva 17 60 crew:ana after:air\ncall 17 0 crew:ana with:eva\n",
+    hex: "c64c613eb99b3e39e77d4bb0",
+  },
+]
+
+test "this build makes and applies the second format's first patches" {
+  recording = second_recordings[each(0..second_recordings.size)]
+  bytes = codec.from_hex(recording.hex) else panic("a recording is in hex")
+  expect delta.apply(recording.old_text, bytes) == recording.new_text.bytes
+  expect delta.diff(recording.old_text, recording.new_text) == bytes
+}
+
+// The digests below depend on every draw from here on, so no other test shares these helpers.
 data Row { id: Int, start: Int, rest: Text }
 
 // Small numbers make ties, circles and broken or dangling links common.
@@ -150,4 +178,26 @@ test "a thousand tangled revisions get the first build's patches, and are rebuil
   }
 
   expect digest == 15325367058198218139
+}
+
+// Most tasks are milestones that start together, so the second format is often the better one.
+test "a thousand revisions with many ties get the second format's first patches" {
+  var rng = random.new(2), digest: u64 = 0, in_second_format = 0
+  for _ in 0..1000 {
+    var rows = List<Row>()
+    for id in 0..14 {
+      row = drawn_row(edit rng, id)
+      rest = if rng.chance(0.6) { "0" + row.rest[1..] } else { row.rest }
+      rows.push(Row { id, start: rng.below(4), rest })
+    }
+
+    (old_text, new_text) = (text_of(rows), text_of(drawn_revision(edit rng, rows)))
+    bytes = delta.diff(old_text, new_text)
+    expect delta.apply(old_text, bytes) == new_text.bytes
+    digest = xxh.xxh64(bytes, digest)
+    in_second_format += Int(bytes[0] == 0xc6)
+  }
+
+  expect in_second_format == 114
+  expect digest == 2475274900399741482
 }

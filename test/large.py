@@ -34,6 +34,13 @@ def circle(delay):
     return [(start, f"t{n} {start} 10 after:t{(n - 1) % COUNT}\n") for n, start in starts]
 
 
+def with_stray_link(rows):
+    """Has an early task follow a late one, and lists the plan backwards."""
+    start, line = rows[30]
+    stray = (start, line.replace(" crew:", f" after:task-{COUNT - 50} crew:"))
+    return list(reversed(rows[:30] + [stray] + rows[31:]))
+
+
 def timed(*arguments):
     began = time.monotonic()
     subprocess.run([os.environ["PROGRAM"], *arguments], check=True, timeout=60)
@@ -62,6 +69,7 @@ rng.shuffle(scattered)
 
 send("unrelated starts and order", planned, scattered, 16 * COUNT)
 send("one circle", circle(0), circle(7), 20)
+send("one stray link", with_stray_link(planned), with_stray_link(delayed), 20)
 send("one added, one removed", planned, schedule(tasks[:30] + [repair] + tasks[31:]), 80)
 send("one delay, listed by start", sorted(planned), sorted(delayed), 16)
 send("one delay", planned, delayed, 16)
