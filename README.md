@@ -15,9 +15,13 @@ The last command prints:
     6 tasks moved, 1 correction, 13 bytes
 
 `diff` and `apply` print their result, or with `-o` save it whole or not at all. `apply` may save
-over the old plan. The second file can be `-`, for standard input. The exit code is 1 for a mistake
-in a plan or a refused patch, 2 for a wrong command or an unreadable file, and 3 if the output
-couldn't be written.
+over the old plan, and refuses the patch if that plan changes meanwhile. The second file can be `-`,
+for standard input. The exit code is 1 for a mistake in a plan or a refused patch, 2 for a wrong
+command or an unreadable file, and 3 if the output couldn't be written.
+
+There are two formats of patch. The second does better with circular links and with milestones,
+which are tasks that take no time. `diff` only uses it when it saves corrections, since the first
+builds refuse it. For a station that has one of those, pass `--first-format`.
 
 ## Plans
 A plan has a task on each line, in any order: a name, a start, a duration and any links.
@@ -47,11 +51,12 @@ format is at the top of src/patch.stet.
 
 | Revision | Lines changed | Patch | `diff` | `apply` |
 |-|-:|-:|-:|-:|
-| One delay, 1,000 tasks | 961 | 14 bytes | 4 ms | 4 ms |
-| One delay, 1,000,000 tasks (70 MB) | 999,961 | 14 bytes | 1.2 s | 0.4 s |
-| One task added and one removed | 999,944 | 63 bytes | 1.1 s | 0.4 s |
-| One delay in a circle of all the tasks | 1,000,000 | 15 bytes | 1.0 s | 0.3 s |
-| Every start and line shuffled | 1,000,000 | 10 MB | 4.7 s | 1.2 s |
+| One delay, 1,000 tasks | 961 | 14 bytes | 3 ms | 3 ms |
+| One delay, 1,000,000 tasks (70 MB) | 999,961 | 14 bytes | 1.8 s | 0.6 s |
+| One task added and one removed | 999,944 | 63 bytes | 1.9 s | 0.8 s |
+| One delay in a circle of all the tasks | 1,000,000 | 15 bytes | 1.7 s | 0.4 s |
+| One delay, with a stray link to a late task | 999,961 | 16 bytes | 3.0 s | 1.1 s |
+| Every start and line shuffled | 1,000,000 | 10 MB | 8.8 s | 2.2 s |
 
 These come from test/large.py. One delay in a million tasks takes about 600 MB of memory.
 
@@ -68,9 +73,12 @@ These come from test/large.py. One delay in a million tasks takes about 600 MB o
 - Outside a circle, a task that lands where its leaders' new starts predict has no correction in the
   patch. Whichever of the three habits the planners have, there are no more corrections than tasks
   that miss its prediction or are in a circle. Working out each task's leaders, overlaps and old
-  slack from the plans is only tested, and so is packing the patch into bits.
+  slack from the plans is only tested, and so is packing the patch into bits. One stray link can put
+  most of a plan in a circle, and what a revision costs there is only tested too.
 - A prediction is never before the earliest start that the task's links allow. If that didn't move,
   the task is predicted to stay, and if it did, the task moves no further and never the other way.
+  Here a link that was broken allows its old overlap, and one that's cut goes by its leader's old
+  start, so a prediction can break those.
 - No bytes can crash the decoding of a patch.
 - `apply` only writes a plan if both it and the old one match the patch's checks, and `diff` only
   writes a patch that it has tried.
@@ -84,16 +92,20 @@ Apart from the one on decoding, these don't rule out a crash, and none of them l
 **Only tested**
 - Any pair of valid plans gets a patch, including ones with broken, circular and dangling links, or
   odd names and spacing.
-- This build applies the first build's patches, and makes the same ones, for a dozen recorded
+- This build applies each format's first patches, and makes the same ones, for some recorded
   revisions and a thousand drawn ones (src/builds.tests).
 - Against separate, plain planners: moving one task costs one correction, with broken links and any
   of the three habits, and at most one more for each simple circle that it disturbs. With planners
   who push and pull and break no link, what's moved by added, removed, resized, relinked or
   reordered tasks costs none.
+- Stray links add at most one correction for each task that starts before its leader. Milestones add
+  none to a delay, if they mark a task's start or their links give their order.
 - Damaged patches and wrong plans never give a wrong result or a crash. That includes drawn patches
   that decode and carry the old plan's check.
 - A patch that copies a long task again and again is refused at the first copy that isn't a task or
   repeats another copy's name. If each has a name of its own, the patch takes as much memory as a
   valid one for a plan of that size (see NOTES.md).
 - A crash or a power cut while saving leaves the old plan or the new one.
+- Two runs that save over one plan end as if they had taken turns. Another program's change in the
+  instant before a save can still be lost.
 - The sizes of patches, on plans of 200,000 tasks.
