@@ -98,8 +98,9 @@ Apart from the one on decoding, these don't rule out a crash, and none of them l
   of the three habits, and at most one more for each simple circle that it disturbs. With planners
   who push and pull and break no link, what's moved by added, removed, resized, relinked or
   reordered tasks costs none.
-- Stray links add at most one correction for each task that starts before its leader. Milestones add
-  none to a delay, if they mark a task's start or their links give their order.
+- With stray links, moving one task costs at most one more correction for each task that starts
+  before its leader. Milestones add none to a delay, if they mark a task's start or their links give
+  their order.
 - Damaged patches and wrong plans never give a wrong result or a crash. That includes drawn patches
   that decode and carry the old plan's check.
 - A patch that copies a long task again and again is refused at the first copy that isn't a task or
