@@ -81,7 +81,7 @@ pub fn Graph.new(
   positions = catalog.positions(tasks)
   for follower, task in tasks {
     for link in catalog.links_of(task) {
-      if link.kind == :crew { continue }
+      if link.kind is not :after | :beside { continue }
       leader = positions[link.target] else continue
       if leader == follower { continue }
       offset = if link.kind == :after { tasks[leader].duration + link.lag } else { link.lag }

@@ -32,6 +32,8 @@ test ready_for {
   "t 10 0 crew:ana"          => none
   "t 10 9 crew:ana"          => 15
   "t 50 1 crew:a"            => none
+  "t 50 1 during:a"          => none
+  "t 50 1 opens:a"           => none
 }
 
 // The ranks of three tasks, which have so far been in the order c, a, b.

@@ -1,9 +1,11 @@
 // Reads and writes plans. A plan is a text with a task on each line:
 //
-//     NAME START DURATION [after:TASK[+LAG]] [with:TASK[+LAG]] [crew:MEMBER]... [# comment]
+//     NAME START DURATION [after:TASK[+LAG] | with:TASK[+LAG] | crew:MEMBER | during:WINDOW]...
+//     NAME START DURATION opens:WINDOW... [every:PERIOD]
 //
-// Nothing is lost by reading: each task keeps the text on both sides of its start, so it can be
-// written again with another start and no other change.
+// A comment runs from # to the end of its line. Nothing is lost by reading: each task keeps the
+// text on both sides of its start, so it can be written again with another start and no other
+// change.
 
 // With 18 digits, a prediction and its correction both fit in an Int.
 pub const max_time = 999_999_999_999_999_999
@@ -11,10 +13,12 @@ pub const max_time = 999_999_999_999_999_999
 pub type Time = Int where -max_time <= it <= max_time
 pub type Length = Int where 0 <= it <= max_time
 
-// The number that a Catalog gave to the name of a task or a crew member.
+// The number that a Catalog gave to the name of a task, a crew member or a window.
 pub type Name = Size
 
-pub type LinkKind = after | beside | crew
+pub type LinkKind = after | beside | crew | during | opens
+
+// For `opens`, the lag is the period after which the opening recurs, or 0 if it doesn't.
 pub data Link { kind: LinkKind, target: Name, lag: Length }
 
 pub data Task {
@@ -39,7 +43,11 @@ pub table Mistake | message: Str {
   bad_start       | "expected a start: a whole number of up to 18 digits, with no leading zero"
   bad_duration    | "expected a duration: a number of up to 18 digits, with no sign or leading zero"
   bad_lag         | "expected a lag: a number of up to 18 digits, with no sign or leading zero"
-  bad_link        | "expected after:TASK, with:TASK or crew:MEMBER"
+  bad_link        | "expected after:TASK, with:TASK, crew:MEMBER, during:WINDOW, opens:WINDOW or every:PERIOD"
+  bad_period      | "expected a period: a number from 1, of up to 18 digits, with no sign or leading zero"
+  repeated_period | "a task can't have every: twice"
+  stray_period    | "only a task with opens: can have every:"
+  linked_opening  | "a task with opens: can't have after:, with:, crew: or during:"
   repeated_name   | "an earlier task has the same name"
 }
 
@@ -47,7 +55,11 @@ pub data BadLine { number: Int, mistake: Mistake }
 
 // The names and links of every task that has been read. Plans that are read into one Catalog have
 // the same number for the same name, so their tasks can be matched and mixed.
-pub type Catalog { names: Map<[u8], Name>, links: List<Link> }
+pub type Catalog {
+  names: Map<[u8], Name>,
+  links: List<Link>,
+  pub readonly mentions_windows: Bool = false,
+}
 
 pub fn Catalog.new() -> Catalog { Catalog { names: Map(), links: [] } }
 
@@ -118,14 +130,22 @@ pub fn Catalog.read_task(edit self, take text: [u8], edit at: Size) -> Task fail
   duration = read_length(text, edit at) else fail Mistake.bad_duration
 
   first_link = @links.size
+  var period: Length = 0
   loop {
     decreases text.size - at
 
     at = text.skip(at, blanks)
     if is_word_end(text, at) { break }
-    @links.push(@read_link(text, edit at))
+    if skip_prefix(text, edit at, "every:") {
+      if period > 0 { fail Mistake.repeated_period }
+      period = read_length(text, edit at) else fail Mistake.bad_period
+      if period == 0 { fail Mistake.bad_period }
+    } else {
+      @links.push(@read_link(text, edit at))
+    }
   }
 
+  finish_opening(edit @links[first_link..], period)
   at = next_task_line(text, next_line(text, at))
   Task {
     name,
@@ -135,6 +155,16 @@ pub fn Catalog.read_task(edit self, take text: [u8], edit at: Size) -> Task fail
     end_link: @links.size,
     head: text[line..start_begins],
     tail: text[start_ends..at],
+  }
+}
+
+// If a task is an opening, checks that it has no other links, and gives it its period.
+fn finish_opening(edit links: [Link], period: Length) fails Mistake {
+  if links.any(link => link.kind == :opens) {
+    if links.any(link => link.kind != :opens) { fail Mistake.linked_opening }
+    for edit link in links { link.lag = period }
+  } else if period > 0 {
+    fail Mistake.stray_period
   }
 }
 
@@ -148,12 +178,17 @@ fn Catalog.read_link(edit self, text: [u8], edit at: Size) -> Link fails Mistake
     :crew
   } else if skip_prefix(text, edit at, "with:") {
     :beside
+  } else if skip_prefix(text, edit at, "during:") {
+    :during
+  } else if skip_prefix(text, edit at, "opens:") {
+    :opens
   } else {
     fail Mistake.bad_link
   }
 
+  if kind is :during | :opens { @mentions_windows = true }
   target = @read_name(text, edit at)
-  if kind != :crew and skip_prefix(text, edit at, "+") {
+  if kind is :after | :beside and skip_prefix(text, edit at, "+") {
     return Link { kind, target, lag: read_length(text, edit at) else fail Mistake.bad_lag }
   }
 

@@ -17,6 +17,26 @@ test "a line gives a name, a start, a duration and links" {
   expect links.map(link => catalog.spelling(link.target).utf8_lossy()) == ["suit-up", "film", "ana"]
 }
 
+test "a period goes with each window that its task opens, wherever it's written" {
+  var catalog = Catalog.new()
+  plan = catalog.read_plan("day 0 9 opens:ana every:24 opens:bo\nx 0 1 opens:a\ny 0 1 during:a\n")
+  expect plan.tasks.map(task => catalog.links_of(task).map(link => (link.kind, link.lag)))
+    == [[(:opens, 24), (:opens, 24)], [(:opens, 0)], [(:during, 0)]]
+}
+
+fn mentions_windows(text: Str) -> Bool {
+  var catalog = Catalog.new()
+  _ = catalog.read_plan(text)
+  catalog.mentions_windows
+}
+
+test mentions_windows {
+  "a 0 1 opens:ana"                         => true
+  "a 0 1 during:nowhere"                    => true
+  "a 0 1 crew:ana # during:comms"           => false
+  "opens:a 0 1 after:every:5 crew:during:a" => false
+}
+
 test "two plans in one catalog share their names" {
   var catalog = Catalog.new()
   before = catalog.read_plan("a 0 1\nb 1 1\n")
@@ -30,6 +50,7 @@ test "a plan is written back byte for byte" {
     "# only a comment",
     "\u{feff}# day 1\r\n\r\n  a\t0  5 \r\n# later\r\nb 5 0#note\r\n ",
     "réveil -999999999999999999 999999999999999999 after:nobody+999999999999999999",
+    "day 0 9\tevery:999999999999999999  opens:ana#note\ncall 1 1 during:ana",
   )
   expect rewritten(text) == text.bytes
 }
@@ -48,21 +69,40 @@ fn mistake_in(line: Str) -> Mistake? {
 }
 
 test mistake_in {
-  "a 0 1"                   => none
-  "a+b 0 1"                 => :bad_name
-  "a 0 1 after:"            => :bad_name
-  "a 0 1 crew:ana,bo"       => :bad_name
-  "a 0 1 crew:ana+5"        => :bad_name
-  "a"                       => :bad_start
-  "a 0830 1"                => :bad_start
-  "a 8:30 1"                => :bad_start
-  "a -0 1"                  => :bad_start
-  "a +1 1"                  => :bad_start
-  "a 1000000000000000000 1" => :bad_start
-  "a 0 # 1"                 => :bad_duration
-  "a 0 -1"                  => :bad_duration
-  "a 0 1 after:b+"          => :bad_lag
-  "a 0 1 after:b+-5"        => :bad_lag
-  "a 0 1 before:b"          => :bad_link
-  "first 5 1"               => :repeated_name
+  "a 0 1"                                   => none
+  "a+b 0 1"                                 => :bad_name
+  "a 0 1 after:"                            => :bad_name
+  "a 0 1 crew:ana,bo"                       => :bad_name
+  "a 0 1 crew:ana+5"                        => :bad_name
+  "a"                                       => :bad_start
+  "a 0830 1"                                => :bad_start
+  "a 8:30 1"                                => :bad_start
+  "a -0 1"                                  => :bad_start
+  "a +1 1"                                  => :bad_start
+  "a 1000000000000000000 1"                 => :bad_start
+  "a 0 # 1"                                 => :bad_duration
+  "a 0 -1"                                  => :bad_duration
+  "a 0 1 after:b+"                          => :bad_lag
+  "a 0 1 after:b+-5"                        => :bad_lag
+  "a 0 1 before:b"                          => :bad_link
+  "first 5 1"                               => :repeated_name
+  "a 0 1 opens:w opens:w every:1"           => none
+  "a 0 1 opens:w after:first"               => :linked_opening
+  "a 0 1 with:nobody opens:w"               => :linked_opening
+  "a 0 1 opens:w crew:ana"                  => :linked_opening
+  "a 0 1 opens:w during:v"                  => :linked_opening
+  "a 0 1 opens:w every:5 every:5"           => :repeated_period
+  "a 0 1 every:5"                           => :stray_period
+  "a 0 1 during:w every:5"                  => :stray_period
+  "a 0 1 opens:w every:"                    => :bad_period
+  "a 0 1 opens:w every:0"                   => :bad_period
+  "a 0 1 opens:w every:05"                  => :bad_period
+  "a 0 1 opens:w every:-5"                  => :bad_period
+  "a 0 1 opens:w every:5+1"                 => :bad_period
+  "a 0 1 opens:w every:1000000000000000000" => :bad_period
+  "a 0 1 opens:"                            => :bad_name
+  "a 0 1 opens:w+5"                         => :bad_name
+  "a 0 1 during:"                           => :bad_name
+  "a 0 1 during:w+5"                        => :bad_name
+  "a 0 1 during:v,w"                        => :bad_name
 }
