@@ -1,7 +1,9 @@
 # Notes
 
 ## Open questions about the spec
-None.
+- **How far ahead does the search for a fit go?** The ticket only limits its jumps, but a correction
+  has to fit in the 64 bits that today's layout gives it. So a start past about 6 × 10^18, six times
+  the latest that a plan can hold, counts as no start, and the time is kept.
 
 ## Rules that must always hold
 1. The station gets exactly the new plan, even where the planners broke their own links.

@@ -5,11 +5,12 @@
 
 import ./plan { Time, max_time }
 
-// Another task's start, plus its duration and a lag, less any overlap that's allowed.
-pub type Ready = Int where -5 * max_time <= it <= 3 * max_time
+// Another task's start, plus its duration and a lag, less any overlap that's allowed. Waiting for a
+// window can make it later, up to a limit that keeps every correction within an Int.
+pub type Ready = Int where -5 * max_time <= it <= 6 * max_time
 
 // A prediction may lie outside the times that a plan can hold. It's then simply wrong.
-pub type Prediction = Int where -5 * max_time <= it <= 5 * max_time
+pub type Prediction = Int where -5 * max_time <= it <= 8 * max_time
 
 // Where a task stood in the old plan. A link that it broke counts as one that it just met.
 pub data Past { start: Time, ready: Time? } where if ready is some(time) { time <= start }

@@ -1,14 +1,12 @@
 // One window, such as a crew member's working hours, and the starts that it allows.
-import ./plan { Length, Time, max_time }
-
-// A task can't start at most of these times, but it can be predicted to.
-pub type Instant = Int where -5 * max_time <= it <= 8 * max_time
+import ./forecast { Prediction }
+import ./plan { Length, Time }
 
 // With a `period` of 0, it only happens once.
 pub data Opening { start: Time, duration: Length, period: Length = 0 }
 
 // Returns the first start, from `time` on, at which a task lies within one occurrence.
-fn Opening.first_start(self, time: Instant, duration: Length) -> Int? {
+fn Opening.first_start(self, time: Prediction, duration: Length) -> Int? {
   if duration > @duration { return none }
   if time <= @start { return @start }
 
@@ -71,7 +69,7 @@ fn stretches_of(one_offs: [Opening]) -> List<Stretch> {
 }
 
 // Returns the first start, from `time` on, that this window allows a task.
-pub fn Window.first_start(self, time: Instant, duration: Length) -> Int? {
+pub fn Window.first_start(self, time: Prediction, duration: Length) -> Int? {
   var first = @first_one_off(time, duration)
   for opening in @recurring {
     if first == time { break }
@@ -84,7 +82,7 @@ pub fn Window.first_start(self, time: Instant, duration: Length) -> Int? {
 
 // The search begins at the first one-off that ends late enough. If that's too short, it starts
 // after `time`, and so do the rest. So the first that's long enough will do.
-fn Window.first_one_off(self, time: Instant, duration: Length) -> Int? {
+fn Window.first_one_off(self, time: Prediction, duration: Length) -> Int? {
   var at = @latest_ends.partition_point(end => end < time + duration)
   while at < @one_offs.size {
     opening = @one_offs[at]

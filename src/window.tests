@@ -1,7 +1,8 @@
 import random
+import ./plan { max_time }
 
 // The first start in a window that opens from 10 to 40, and then after each period.
-fn first_start_in_pass(period: Length, time: Instant, duration: Length) -> Int? {
+fn first_start_in_pass(period: Length, time: Prediction, duration: Length) -> Int? {
   Window.new([Opening { start: 10, duration: 30, period }]).first_start(time, duration)
 }
 

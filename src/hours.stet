@@ -1,0 +1,91 @@
+// Keeps tasks inside their windows. A task is known here by its position in the list of tasks, and
+// a window by the order in which they're first opened.
+import ./forecast { Prediction, Ready }
+import ./plan { Catalog, Length, Name, Task, Time }
+import ./window { Opening, Window }
+
+const max_jumps = 100
+
+// A task that opens a window.
+data Opener { task: Size, duration: Length, period: Length }
+
+// A task has to lie within all these windows.
+data Need { duration: Length, windows: List<Size> }
+
+// What a plan says about windows, which is known before its starts are.
+pub type Hours {
+  openers: List<List<Opener>>,  // Each window has at least one.
+  needs: List<Need>,            // One for each task, or none at all if there are no windows.
+}
+
+pub fn Hours.of(catalog: Catalog, tasks: [Task]) -> Hours {
+  if not catalog.mentions_windows { return Hours { openers: [], needs: [] } }
+
+  var windows = Map<Name, Size>(), openers = List<List<Opener>>()
+  for position, task in tasks {
+    for link in catalog.links_of(task) {
+      if link.kind != :opens { continue }
+      number = windows.get_or_insert(link.target, openers.size)
+      if number == openers.size { openers.push([]) }
+      openers[number].push(Opener { task: position, duration: task.duration, period: link.lag })
+    }
+  }
+
+  needs = tasks.map(task => {
+    var need = Need { duration: task.duration, windows: [] }
+    for link in catalog.links_of(task) {
+      if link.kind is :crew | :during and windows.get(link.target) is some(number) {
+        need.windows.push(number)
+      }
+    }
+
+    need
+  })
+
+  Hours { openers, needs }
+}
+
+// The windows at their times.
+pub type Calendar { hours: read Hours, windows: List<Window> }
+
+// Only the openings' `starts` matter.
+pub fn Hours.calendar(self, starts: [Time]) -> Calendar {
+  from self
+
+  windows = @openers.map(openers => {
+    Window.new(openers.map(opener => {
+      Opening { start: starts[opener.task], duration: opener.duration, period: opener.period }
+    }))
+  })
+
+  Calendar { hours: self, windows }
+}
+
+pub fn Calendar.fits(self, task: Size, start: Time) -> Bool {
+  need = @hours.needs.get(task) else return true
+  @jump(need, start) == start
+}
+
+// Returns the first start from `time` on at which a task fits, or `time` if the search finds none.
+pub fn Calendar.fit(self, task: Size, time: Prediction) -> Prediction {
+  need = @hours.needs.get(task) else return time
+  var start = time
+  for _ in 0..=max_jumps {
+    next = @jump(need, start) else break
+    if next == start { return start }
+    start = next
+  }
+
+  time
+}
+
+// Returns the latest of the first starts that each window allows, or none if one has no more. The
+// search also ends far past the last time that a plan can hold, where no correction could undo it.
+fn Calendar.jump(self, need: Need, time: Prediction) -> Ready? {
+  var latest: Int = time
+  for number in need.windows {
+    latest = max(latest, try @windows[number].first_start(time, need.duration))
+  }
+
+  Ready.of(latest)
+}
