@@ -6,7 +6,7 @@ import ./plan { BadLine, Catalog, Task, Time }
 import ./roster { Draft, Edits }
 import ./timing { Format, Surprises }
 
-pub type BadPlan = old_plan(BadLine) | new_plan(BadLine)
+pub type BadPlan = old_plan(BadLine) | new_plan(BadLine) | needs_third_format
 
 pub table Refusal | message: Str {
   not_a_patch     | "this isn't a patch"
@@ -16,7 +16,7 @@ pub table Refusal | message: Str {
 
 // Returns the patch that turns the first plan into the second, in no later format than the
 // `newest`.
-pub fn diff(old_text: [u8], new_text: [u8], newest: Format = :second) -> List<u8> fails BadPlan {
+pub fn diff(old_text: [u8], new_text: [u8], newest: Format = :third) -> List<u8> fails BadPlan {
   claim terminates
   claim if succeeds { rebuilds(old_text, result, new_text) }
   claim if succeeds { result == compare(old_text, new_text, newest).encode() }
@@ -32,7 +32,7 @@ fn rebuilds(old_text: [u8], bytes: [u8], new_text: [u8]) -> Bool {
   rebuilt == new_text
 }
 
-fn compare(old_text: [u8], new_text: [u8], newest: Format = :second) -> Patch fails BadPlan {
+fn compare(old_text: [u8], new_text: [u8], newest: Format = :third) -> Patch fails BadPlan {
   // The patch has just the surprises that were found, so the claims of `find` are true of it.
   claim if succeeds {
     last Surprises.find returned found and result.surprises == found
@@ -41,6 +41,7 @@ fn compare(old_text: [u8], new_text: [u8], newest: Format = :second) -> Patch fa
   var catalog = Catalog.new()
   before = catalog.read_plan(old_text) catch line { fail BadPlan.old_plan(line) }
   after = catalog.read_plan(new_text) catch line { fail BadPlan.new_plan(line) }
+  if not newest.can_carry(catalog) { fail BadPlan.needs_third_format }
 
   edits = Edits.between(catalog, before, after)
   texts = edits.texts(before) else panic("edits fit the plan that they came from")

@@ -128,6 +128,20 @@ test "a mistake is traced to its plan" {
   expect diff(monday, "\na") fails :new_plan(BadLine { number: 2, mistake: :bad_start })
 }
 
+test "a patch has the third format if either plan has a word about windows" {
+  windowed = monday + each("day 0 9 opens:ana\n", "call 0 9 during:nowhere\n")
+  (old_text, new_text) = each((monday, windowed), (windowed, monday), (windowed, windowed))
+  changes = compare(old_text, new_text)
+  expect changes.encode()[0] == 0xc7
+  expect apply(old_text, changes.encode()) == new_text.bytes
+
+  // The earlier formats are neither made nor accepted.
+  format = each(Format.first, :second)
+  expect diff(old_text, new_text, format) fails :needs_third_format
+  relabeled = Patch { ..changes, surprises: Surprises { ..changes.surprises, format } }
+  expect apply(old_text, relabeled.encode()) fails :damaged
+}
+
 // Checks that the patch works, and returns how many corrections it has.
 fn corrections_in(old_text: Str, new_text: Str) -> Int {
   bytes = diff(old_text, new_text)

@@ -118,11 +118,14 @@ fn run_diff(command: Diff) {
 
   old_text = read(command.old_plan.path(), command.out)
   new_text = read(command.new_plan.path(), command.out)
-  newest: Format = if command.first_format { :first } else { :second }
+  newest: Format = if command.first_format { :first } else { :third }
   patch = delta.diff(old_text, new_text, newest) catch e {
     (file, line) = match e {
       :old_plan(line) => (command.old_plan.text(), line)
       :new_plan(line) => (command.new_plan.text(), line)
+      :needs_third_format => {
+        fail Failure { trouble: :bad_input, message: "the first format can't carry windows" }
+      }
     }
 
     fail Failure { trouble: :bad_input, message: "{file}:{line.number}: {line.mistake.message}" }

@@ -53,6 +53,39 @@ test "--first-format makes a patch for the first builds, at the cost of correcti
   })
 }
 
+test "--first-format can't carry windows, and writes nothing" with scenarios {
+  with_tool(() => {
+    write_file("old", "call 470 20 during:comms\n")
+    write_file("new", "call 480 20\n")
+    earlier_patch = read_file_bytes("patch")
+    for line in ["old new", "new old", "old new -o patch", "old new -o out"] {
+      expect run_command("diff {line} --first-format")
+        == failed(1, "the first format can't carry windows")
+    }
+
+    expect read_file_bytes("patch") == earlier_patch and read_file("out") is none
+  })
+}
+
+test "a mistake in an opening is reported by its line" with scenarios {
+  (ending, message) = each(
+    (
+      "day 360 840 opens:ana every:1440\npass 10 30 opens:comms after:reboost\n",
+      "a task with opens: can't have after:, with:, crew: or during:",
+    ),
+    (
+      "pass 10 30 every:92 opens:comms\nday 360 840 opens:ana every:0\n",
+      "expected a period: a number from 1, of up to 18 digits, with no sign or leading zero",
+    ),
+  )
+
+  with_tool(() => {
+    write_file("old", "reboost 0 10\n")
+    write_file("new", "reboost 0 10\n{ending}")
+    expect run_command("diff old new -o patch") == failed(1, "new:3: {message}")
+  })
+}
+
 test "the second input can be standard input" with scenarios {
   with_tool(() => {
     expect run_command("diff old - -o piped", input: revised) == CommandResult {}

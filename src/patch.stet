@@ -1,6 +1,6 @@
 // A patch's contents, and its bytes. Numbers are in the codes of codes.stet.
 //
-//     8 bits       the format, 0xc5 or 0xc6, which differ only in their predictions
+//     8 bits       the format, 0xc5, 0xc6 or 0xc7, which differ only in their predictions
 //     32 bits      the old plan's check
 //     32 bits      the new plan's check
 //     preamble     a bit, and a splice if it's 1
@@ -28,6 +28,7 @@ import ./walk { Correction }
 table byte_of(format: Format) -> u8 {
   :first  => 0xc5
   :second => 0xc6
+  :third  => 0xc7
 }
 
 fn format_of(byte: u8) -> Format? { Format.all.first_where(format => byte_of(format) == byte) }

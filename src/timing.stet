@@ -13,8 +13,12 @@ pub data QueueChange { member: Size, moves: List<Move> }
 // The predictions are a part of a patch's format. In the first, a crew member's tasks that tie keep
 // the order of their lines, and a circle is cut wherever the walk happens to close it. In the
 // second, ties follow their links, no task waits for a milestone that marks its start, and a circle
-// is cut at its links to tasks that started later.
-pub type Format = first | second
+// is cut at its links to tasks that started later. The third adds windows to the second.
+pub type Format = first | second | third
+
+pub fn Format.can_carry(self, catalog: Catalog) -> Bool {
+  self == :third or not catalog.mentions_windows
+}
 
 // Returns the ranks that settle ties in a queue. The `order` gives the one that the tasks have so
 // far.
@@ -27,7 +31,7 @@ fn Format.ranks(
 ) -> List<Size> {
   match self {
     :first => List<Size>.filled(tasks.size, 0)
-    :second => links.rank_by_links(catalog, tasks, starts, order())
+    :second | :third => links.rank_by_links(catalog, tasks, starts, order())
   }
 }
 
@@ -58,7 +62,7 @@ fn Baseline.new(format: Format, catalog: Catalog, before: [Task], draft: Draft) 
   old_ranks = format.ranks(catalog, before, old_starts, () => list_order(before))
   var old_queues = Crew.of(catalog, before).queues
   for edit queue in old_queues { links.sort_queue(edit queue, before, old_starts, old_ranks) }
-  old_graph = Graph.new(catalog, before, old_queues, passes_markers: format == :second)
+  old_graph = Graph.new(catalog, before, old_queues, passes_markers: format != :first)
   pasts = draft.origins.map(origin => {
     start = old_starts[origin]
     Past { start, ready: old_graph.ready(origin, old_starts).map(ready => Time(min(ready, start))) }
@@ -147,14 +151,15 @@ fn Baseline.walk(take self, format: Format, catalog: Catalog, draft: Draft) -> W
   proved require @starts.size == draft.tasks.size
   claim result.task_count() == draft.tasks.size
 
-  var graph = Graph.new(catalog, draft.tasks, @queues, passes_markers: format == :second)
+  var graph = Graph.new(catalog, draft.tasks, @queues, passes_markers: format != :first)
   graph.allow(@overlaps, draft.tasks)
   cuts = if format == :first { Set() } else { graph.backward_links(@starts[..@pasts.size]) }
   Walk.new(graph, cuts, take @pasts, take @starts)
 }
 
 // Returns what the receiver has to be told, to arrive at the `actual` starts of the draft's tasks.
-// Every build can read the first format, so the `newest` is only used if it saves corrections.
+// Windows need the third format. Otherwise, since every build can read the first, the second is
+// only used if it saves corrections.
 pub fn Surprises.find(
   newest: Format,
   catalog: Catalog,
@@ -162,7 +167,7 @@ pub fn Surprises.find(
   draft: Draft,
   actual: [Time],
 ) -> Surprises {
-  require actual.size == draft.tasks.size
+  require actual.size == draft.tasks.size, newest.can_carry(catalog)
 
   // The receiver arrives at just those starts.
   claim if result.starts(catalog, before, draft) returns starts { starts == actual }
@@ -172,12 +177,14 @@ pub fn Surprises.find(
     received is some(walk) and walk.needs(result.habit, result.corrections, actual)
   }
 
+  if catalog.mentions_windows { return find_in(:third, catalog, before, draft, actual).0 }
+
   (first, has_circle) = find_in(:first, catalog, before, draft, actual)
   if newest == :first or first.corrections.is_empty() { return first }
 
   // The formats differ over circles. If the links are as they were, the old plan had none either.
   if not has_circle and first.queues.is_empty() and draft.tasks == before { return first }
-  (other, _) = find_in(newest, catalog, before, draft, actual)
+  (other, _) = find_in(:second, catalog, before, draft, actual)
   if other.corrections.size < first.corrections.size { other } else { first }
 }
 
@@ -199,8 +206,10 @@ fn find_in(
   (Surprises { format, queues, habit, corrections }, walk.has_circle())
 }
 
-// Returns the receiver's walk, or none if the changes to the queues don't fit the draft.
+// Returns the receiver's walk, or none if the format or the changes to the queues don't fit the
+// draft.
 pub fn Surprises.walk(self, catalog: Catalog, before: [Task], draft: Draft) -> Walk? {
+  if not @format.can_carry(catalog) { return none }
   var baseline = Baseline.new(@format, catalog, before, draft)
   if not change_queues(edit baseline.queues, @queues) { return none }
   baseline.walk(@format, catalog, draft)
