@@ -1,7 +1,8 @@
 // Predicts one task's start from what its links did.
 //
 // A task's *ready time* is the earliest start that all its links allow, or none if it has no link
-// to go by. Its *slack* is how long after that it starts.
+// to go by. If it has windows, that time is fitted to them. Its *slack* is how long after that it
+// starts.
 
 import ./plan { Time, max_time }
 

@@ -45,6 +45,14 @@ pub fn Hours.of(catalog: Catalog, tasks: [Task]) -> Hours {
   Hours { openers, needs }
 }
 
+// The tasks that open windows. One that opens several is listed for each.
+pub fn Hours.opening_tasks(self) -> List<Size> {
+  @openers.flat_map(openers => openers.map(opener => opener.task))
+}
+
+// From now on, the task has no windows.
+pub fn Hours.excuse(edit self, task: Size) { @needs[task].windows.clear() }
+
 // The windows at their times.
 pub type Calendar { hours: read Hours, windows: List<Window> }
 
@@ -77,6 +85,10 @@ pub fn Calendar.fit(self, task: Size, time: Prediction) -> Prediction {
   }
 
   time
+}
+
+pub fn Calendar.fit_ready(self, task: Size, ready: Ready?) -> Ready? {
+  Ready(@fit(task, try ready))
 }
 
 // Returns the latest of the first starts that each window allows, or none if one has no more. The

@@ -1,6 +1,7 @@
 // Works out the new plan's starts from the old plan and the surprises. Sender and receiver take the
 // same walk, so they make the same predictions. A task is known here by its position in the draft.
 import ./forecast { Habit, Past }
+import ./hours { Hours }
 import ./links { Crew, Graph, Overlaps, Queues }
 import ./moves { Move, has_no_repeats }
 import ./plan { Catalog, Task, Time }
@@ -52,6 +53,7 @@ type Baseline {
   ranks: List<Size>,   // Only the kept tasks have one.
   queues: Queues,      // The kept tasks in their old order, and then the added ones.
   overlaps: Overlaps,
+  hours: Hours,  // A task that didn't fit in the old plan has no windows.
 }
 
 fn Baseline.new(format: Format, catalog: Catalog, before: [Task], draft: Draft) -> Baseline {
@@ -63,9 +65,19 @@ fn Baseline.new(format: Format, catalog: Catalog, before: [Task], draft: Draft) 
   var old_queues = Crew.of(catalog, before).queues
   for edit queue in old_queues { links.sort_queue(edit queue, before, old_starts, old_ranks) }
   old_graph = Graph.new(catalog, before, old_queues, passes_markers: format != :first)
-  pasts = draft.origins.map(origin => {
+  old_hours = Hours.of(catalog, before)
+  old_calendar = old_hours.calendar(old_starts)
+  var hours = Hours.of(catalog, draft.tasks)
+  pasts = List.filled_by(draft.origins.size, task => {
+    origin = draft.origins[task]
     start = old_starts[origin]
-    Past { start, ready: old_graph.ready(origin, old_starts).map(ready => Time(min(ready, start))) }
+    ready = old_graph.ready(origin, old_starts).map(time => Time(min(time, start)))
+    if old_calendar.fits(origin, start) {
+      Past { start, ready: ready.map(time => Time(old_calendar.fit(origin, time))) }
+    } else {
+      hours.excuse(task)
+      Past { start, ready }
+    }
   })
 
   starts = List<Time>.filled_by(draft.tasks.size, task => pasts.get(task)?.start else 0)
@@ -78,7 +90,7 @@ fn Baseline.new(format: Format, catalog: Catalog, before: [Task], draft: Draft) 
     links.sort_queue(edit queue[..kept], draft.tasks, starts, ranks)
   }
 
-  Baseline { pasts, starts, ranks, queues, overlaps: old_graph.overlaps(before, old_starts) }
+  Baseline { pasts, starts, ranks, queues, hours, overlaps: old_graph.overlaps(before, old_starts) }
 }
 
 // The order that all the queues are in: the kept tasks by their old starts, and then the added
@@ -154,7 +166,7 @@ fn Baseline.walk(take self, format: Format, catalog: Catalog, draft: Draft) -> W
   var graph = Graph.new(catalog, draft.tasks, @queues, passes_markers: format != :first)
   graph.allow(@overlaps, draft.tasks)
   cuts = if format == :first { Set() } else { graph.backward_links(@starts[..@pasts.size]) }
-  Walk.new(graph, cuts, take @pasts, take @starts)
+  Walk.new(graph, cuts, take @hours, take @pasts, take @starts)
 }
 
 // Returns what the receiver has to be told, to arrive at the `actual` starts of the draft's tasks.

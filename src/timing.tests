@@ -85,6 +85,72 @@ test circle_becomes {
   "a 5 10 after:c;b 15 10 after:a;c 25 10 after:b;d 35 1 after:c after:d" => "b 5"
 }
 
+// Ana works from 0 to 100 in every 200, and b has to wait for her second day.
+fn night_becomes(revised: Str) -> Text {
+  day = "day 0 100 opens:ana every:200"
+  surprises_in("{day};a 50 40 crew:ana;b 200 20 crew:ana;c 220 5 after:b", "{day};{revised}")
+}
+
+test night_becomes {
+  "a 60 40 crew:ana;b 200 20 crew:ana;c 220 5 after:b"  => "a 10"
+  "a 260 40 crew:ana;b 400 20 crew:ana;c 420 5 after:b" => "a 210"
+  "a 40 40 crew:ana;b 80 20 crew:ana;c 100 5 after:b"   => "a -10"  // It only waited for morning.
+  "a 50 40 crew:ana;b 90 10 crew:ana;c 100 5 after:b"   => ""  // It's now short enough.
+  "a 50 40 crew:ana;b 90 20 after:a;c 110 5 after:b"    => ""  // It no longer has a window.
+  "a 50 40 crew:ana;b 90 20 crew:ana;c 110 5 after:b"   => "b -110"  // It breaks its window.
+  "a 200 60 crew:ana;b 260 20 crew:ana;c 280 5 after:b" => ""  // It has no links, and is too long.
+}
+
+// The openings are listed last, and t waits for the second.
+fn passes_become(revised: Str) -> Text {
+  surprises_in(
+    "a 0 15;t 50 10 after:a during:w;p 10 10 opens:w;q 50 10 opens:w",
+    "a 0 15;{revised}",
+  )
+}
+
+test passes_become {
+  "t 70 10 after:a during:w;p 10 10 opens:w;q 70 10 opens:w"                 => "q 20"
+  "t 30 10 after:a during:w;p 30 10 opens:w;q 50 10 opens:w"                 => "p 20"
+  "t 15 10 after:a during:w;p 10 15 opens:w;q 50 10 opens:w"                 => ""
+  "t 35 10 after:a during:w;p 10 10 opens:w every:25"                        => ""
+  "t 15 10 after:a during:w;p 10 10 opens:w"                                 => ""  // There's no fit,
+  "t 15 10 after:a during:w;p 10 10;q 50 10"                                 => ""  // or no window.
+  "t 20 10 after:a during:w;p 10 10 opens:w;q 50 10 opens:w;r 20 10 opens:w" => "r 20"
+  "t 50 10 after:a during:w;p 10 10 opens:w;q 50 10 opens:w;x 10 5 during:w" => ""
+}
+
+test "a task that didn't fit has no windows in either plan" {
+  // It's pushed past an opening, and its new windows are ignored too.
+  old_text = "p 30 10 opens:w;a 0 15;t 15 10 after:a during:w"
+  expect surprises_in(old_text, "p 30 10 opens:w;a 5 15;t 20 10 after:a during:w") == "a 5"
+  expect surprises_in(old_text, "p 30 10 opens:v;a 0 15;t 15 10 after:a during:v") == ""
+
+  // It had slack, though its links would have had it wait for a later opening.
+  expect surprises_in(
+    "p 30 10 opens:w;a 0 15;t 20 10 after:a during:w",
+    "p 30 10 opens:w;a 0 5;t 20 10 after:a during:w",
+  ) == ""
+}
+
+test "a task whose window had no opening did fit, so it goes by a new one" {
+  expect surprises_in("p 30 10;t 0 10 crew:ana", "p 30 10 opens:ana;t 30 10 crew:ana") == ""
+}
+
+test "a link to an opening goes by its first occurrence" {
+  expect surprises_in(
+    "t 110 5 after:p during:w;u 20 5 after:p;p 10 10 opens:w every:100",
+    "t 117 5 after:p during:w;u 27 5 after:p;p 17 10 opens:w every:100",
+  ) == "p 7"
+}
+
+test "a broken link's overlap is allowed before the time is fitted" {
+  expect surprises_in(
+    "p 0 20 opens:w every:100;a 0 13;t 10 10 after:a during:w",
+    "p 0 20 opens:w every:100;a 1 13;t 100 10 after:a during:w",
+  ) == "a 1"
+}
+
 test "starts can jump from one end of time to the other" {
   far = plan.max_time
   expect surprises_in(

@@ -2,10 +2,12 @@
 // it to find the corrections, and the receiver to follow them.
 //
 // Where a circle was cut, the leader hasn't been visited yet and still has its old start, so a
-// circle that nothing disturbed stays where it is.
+// circle that nothing disturbed stays where it is. Openings have no links, so their starts are
+// settled before the walk begins, and a window is never in a circle.
 part proofs/walk
 
-import ./forecast { Habit, Past, Ready, predict }
+import ./forecast { Habit, Past, Prediction, Ready, predict }
+import ./hours { Calendar, Hours }
 import ./links { Cuts, Graph, has_each_once }
 import ./plan { Time }
 
@@ -15,6 +17,7 @@ pub data Correction { task: Size, amount: Int } where amount != 0
 pub type Walk {
   graph: Graph,
   order: List<Size>,
+  hours: Hours,
   pasts: List<Past>,   // Only the kept tasks have one.
   starts: List<Time>,  // The old starts, and 0 for each added task.
 }
@@ -23,6 +26,7 @@ pub type Walk {
 pub fn Walk.new(
   take graph: Graph,
   cuts: Cuts,
+  take hours: Hours,
   take pasts: List<Past>,
   take starts: List<Time>,
 ) -> Walk {
@@ -30,7 +34,7 @@ pub fn Walk.new(
   claim result.task_count() == starts.size
 
   order = graph.dependency_order(cuts)
-  Walk { graph, order, pasts, starts }
+  Walk { graph, order, hours, pasts, starts }
 }
 
 pub fn Walk.has_circle(self) -> Bool { @graph.is_cut_by(@order) }
@@ -68,16 +72,17 @@ pub fn Walk.correct(self, actual: [Time]) -> (Habit, List<Correction>) {
   claim @leads_to(result.0, result.1, actual)
   claim @needs(result.0, result.1, actual)
 
+  calendar = @hours.calendar(actual)
   var starts = copy @starts, readies = List<Ready?>.filled(actual.size, none)
   for step, task in @order {
     invariant starts == @known(step, actual) and @finds(readies, actual, step)
 
     proof visited_once(self, step)
-    readies[task] = @graph.ready(task, starts)
+    readies[task] = calendar.fit_ready(task, @graph.ready(task, starts))
     starts[task] = actual[task]
   }
 
-  (habit, corrections) = fit(@pasts, readies, actual)
+  (habit, corrections) = choose_habit(calendar, @pasts, readies, actual)
   proof misses_are_surprises(self, readies, actual)
   (habit, corrections)
 }
@@ -108,7 +113,12 @@ spec fn misses(habit: Habit, pasts: [Past], readies: [Ready?], actual: [Time], t
   predict(habit, pasts.get(task), readies.get(task) else none) != actual.get(task)
 }
 
-fn fit(pasts: [Past], readies: [Ready?], actual: [Time]) -> (Habit, List<Correction>) {
+fn choose_habit(
+  calendar: Calendar,
+  pasts: [Past],
+  readies: [Ready?],
+  actual: [Time],
+) -> (Habit, List<Correction>) {
   require readies.size == actual.size
   claim corrects(result.1, result.0, pasts, readies, actual)
   claim every habit: Habit {
@@ -116,9 +126,9 @@ fn fit(pasts: [Past], readies: [Ready?], actual: [Time]) -> (Habit, List<Correct
       <= tasks_below(actual.size).count(task => misses(habit, pasts, readies, actual, task))
   }
 
-  var best = Habit.push_and_pull, fewest = corrections_for(best, pasts, readies, actual)
+  var best = Habit.push_and_pull, fewest = corrections_for(best, calendar, pasts, readies, actual)
   for habit in [Habit.push_only, :keep_slack] {
-    corrections = corrections_for(habit, pasts, readies, actual)
+    corrections = corrections_for(habit, calendar, pasts, readies, actual)
     if corrections.size < fewest.size { (best, fewest) = (habit, corrections) }
   }
 
@@ -127,6 +137,7 @@ fn fit(pasts: [Past], readies: [Ready?], actual: [Time]) -> (Habit, List<Correct
 
 fn corrections_for(
   habit: Habit,
+  calendar: Calendar,
   pasts: [Past],
   readies: [Ready?],
   actual: [Time],
@@ -141,7 +152,7 @@ fn corrections_for(
     invariant corrections.size
       == tasks_below(actual.size)[..task].count(each => misses(habit, pasts, readies, actual, each))
 
-    amount = start - predict(habit, pasts.get(task), readies[task])
+    amount = start - calendar.fit(task, predict(habit, pasts.get(task), readies[task]))
     if amount != 0 { corrections.push(Correction { task, amount }) }
   }
 
@@ -155,18 +166,35 @@ pub fn Walk.follow(self, habit: Habit, corrections: [Correction]) -> List<Time>?
   }
 
   amounts = try amounts_by_task(corrections, @starts.size)
+  opening_starts = try @opening_starts(habit, amounts)
+  calendar = @hours.calendar(opening_starts)
   var starts = copy @starts
   for step, task in @order {
     invariant every actual: List<Time> {
       if @leads_to(habit, corrections, actual) { starts == @known(step, actual) }
     }
 
-    prediction = predict(habit, @pasts.get(task), @graph.ready(task, starts))
-    starts[task] = try Time.of(try amounts[task].checked_add(prediction))
+    ready = calendar.fit_ready(task, @graph.ready(task, starts))
+    prediction = calendar.fit(task, predict(habit, @pasts.get(task), ready))
+    starts[task] = try corrected(prediction, amounts[task])
   }
 
   proof all_is_known_at_the_end(self)
   starts
+}
+
+// Returns the starts with just the openings moved, or none if a correction doesn't fit.
+fn Walk.opening_starts(self, habit: Habit, amounts: [Int]) -> List<Time>? {
+  var starts = copy @starts
+  for task in @hours.opening_tasks() {
+    starts[task] = try corrected(predict(habit, @pasts.get(task), none), amounts[task])
+  }
+
+  starts
+}
+
+fn corrected(prediction: Prediction, amount: Int) -> Time? {
+  Time.of(try amount.checked_add(prediction))
 }
 
 // Returns none if a correction is for a task that isn't there.
