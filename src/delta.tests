@@ -191,6 +191,29 @@ test "one move is the only correction, with broken links and any habit" (seed: u
   }
 }
 
+test "a delay is the only correction, however many nights and passes it crosses" (seed: u32) {
+  var rng = random.new(seed), jobs = random_jobs(edit rng, 30)
+  if rng.chance(0.5) { planner.make_milestones(edit rng, edit jobs) }
+  planner.add_nights_and_passes(edit rng, edit jobs)
+
+  var delayed = copy jobs
+  delayed[0].not_before += 1 + rng.below(2000)
+  expect correction_count(jobs, delayed) == 1
+  expect correction_count(delayed, jobs) == 1
+}
+
+// The task that moves may be an opening.
+test "one move is the only correction, with odd windows, broken links and any habit" (seed: u32) {
+  var rng = random.new(seed), jobs = random_jobs(edit rng, 12)
+  planner.add_odd_windows(edit rng, edit jobs)
+  was = planner.careless_starts(edit rng, jobs)
+  (moved, start) = planner.random_move(edit rng, jobs, was)
+  for manner in Manner.all {
+    now = planner.replan(manner, jobs, was, moved, start)
+    expect corrections_between(jobs, was, now) == [("t{moved}", start - was[moved])]
+  }
+}
+
 test "each circle that a move disturbs costs at most one more correction" (seed: u32) {
   var rng = random.new(seed), jobs = random_jobs(edit rng, 20)
   circles = [(3, 5), (8, 12), (14, 17)]
@@ -280,8 +303,9 @@ test "a delay is the only correction, however many milestones mark the tasks' st
 type Change = resize | remove | link | reassign | insert | postpone
 
 test "what other edits push or pull needs no correction" (seed: u32, changes: List<Change>) {
-  var rng = random.new(seed)
-  jobs = random_jobs(edit rng, 30)
+  var rng = random.new(seed), jobs = random_jobs(edit rng, 30)
+  if each(false, true) { planner.add_nights_and_passes(edit rng, edit jobs) }
+  openings = jobs.split_off(30)
   var edited = copy jobs
   for step, change in changes.first_items(8) {
     at = 1 + rng.below(edited.size - 1)
@@ -306,8 +330,8 @@ test "what other edits push or pull needs no correction" (seed: u32, changes: Li
     }
   }
 
-  expect correction_count(jobs, edited) == 0
-  expect correction_count(edited, jobs) == 0
+  expect correction_count(jobs + openings, edited + openings) == 0
+  expect correction_count(edited + openings, jobs + openings) == 0
 }
 
 test "a link that's broken as soon as it's added costs a correction" {

@@ -9,6 +9,9 @@ pub data Job {
   follows: List<(Int, Int)> = [],  // Each is an id and a lag,
   joins: List<(Int, Int)> = [],    // and so are these.
   crew: List<Int> = [],
+  during: List<Int> = [],  // Windows are numbered as crew members are.
+  opens: List<Int> = [],
+  period: Int? = none,
 }
 
 // Jobs only depend on earlier ones, and all of them follow the first.
@@ -35,8 +38,85 @@ pub fn make_milestones(edit rng: random.Rng, edit jobs: [Job]) {
   }
 }
 
+// Crew members 0 to 2 get working hours, and some jobs need a pass. Every job fits sooner or later.
+pub fn add_nights_and_passes(edit rng: random.Rng, edit jobs: List<Job>) {
+  for edit job in jobs[1..] {
+    if rng.chance(0.3) { job.during.push(9) }
+  }
+
+  day = Job { id: jobs.size, duration: 300, not_before: -20, opens: [0, 1], period: 500 }
+  jobs.push(day)
+  jobs.push(Job { ..day, id: jobs.size, not_before: rng.below(50), opens: [2] })
+  jobs.push(Job {
+    id: jobs.size,
+    duration: 125,
+    not_before: rng.below(90),
+    opens: [9],
+    period: 190,
+  })
+}
+
+// These may be too short, run out, overlap or never agree.
+pub fn add_odd_windows(edit rng: random.Rng, edit jobs: List<Job>) {
+  for edit job in jobs {
+    if rng.chance(0.3) { job.during.push(rng.below(6)) }
+  }
+
+  for _ in 0..=rng.below(12) {
+    jobs.push(Job {
+      id: jobs.size,
+      duration: rng.below(120),
+      not_before: rng.below(600) - 100,
+      opens: List.filled_by(1 + rng.below(2), _ => rng.below(5)),
+      period: if rng.chance(0.5) { none } else { 50 + 50 * rng.below(4) },
+    })
+  }
+}
+
+// Goes through the occurrences of an opening until one has room for the job.
+fn first_start(opening: Job, opens_at: Int, job: Job, time: Int) -> Int? {
+  if job.duration > opening.duration { return none }
+  var begins = opens_at
+  while max(begins, time) + job.duration > begins + opening.duration {
+    begins += try opening.period
+  }
+
+  max(begins, time)
+}
+
+// For each of a job's windows that has an opening, the first start that it alone allows.
+fn first_starts(jobs: [Job], starts: [Int], job: Job, time: Int) -> List<Int?> {
+  var firsts = List<Int?>()
+  for window in job.crew + job.during {
+    places = List.filled_by(jobs.size, at => at).filter(at => jobs[at].opens.has(window))
+    if places.is_empty() { continue }
+    firsts.push(places.filter_map(at => first_start(jobs[at], starts[at], job, time)).min())
+  }
+
+  firsts
+}
+
+fn fits(jobs: [Job], starts: [Int], job: Job, time: Int) -> Bool {
+  first_starts(jobs, starts, job, time).all(first => first == time)
+}
+
+fn fit(jobs: [Job], starts: [Int], job: Job, original: Int) -> Int {
+  var time = original, jumps = 0
+  while not fits(jobs, starts, job, time) {
+    if jumps == 100 { return original }
+    for first in first_starts(jobs, starts, job, time) {
+      time = max(time, first else return original)
+    }
+
+    jumps += 1
+  }
+
+  time
+}
+
 // Starts each job as soon as it can. A crew member takes their jobs in the order of the list.
 pub fn schedule(jobs: [Job]) -> List<Int> {
+  opening_starts = jobs.map(job => job.not_before)
   var starts = List<Int>()
   for at, job in jobs {
     var start = job.not_before
@@ -52,7 +132,7 @@ pub fn schedule(jobs: [Job]) -> List<Int> {
       }
     }
 
-    starts.push(start)
+    starts.push(fit(jobs, opening_starts, job, start))
   }
 
   starts
@@ -63,6 +143,9 @@ pub fn line(job: Job, start: Int) -> Text {
   for (id, lag) in job.follows { text.add(" after:t{id}+{lag}") }
   for (id, lag) in job.joins { text.add(" with:t{id}+{lag}") }
   for member in job.crew { text.add(" crew:c{member}") }
+  for window in job.during { text.add(" during:c{window}") }
+  for window in job.opens { text.add(" opens:c{window}") }
+  if job.period is some(period) { text.add(" every:{period}") }
   text + "\n"
 }
 
@@ -100,12 +183,14 @@ fn in_turn(jobs: [Job], at: Int, starts: [Int], wanted: Int) -> Int {
     else wanted
 }
 
-// Some jobs start on time, some have slack, and some break their links.
+// Some jobs start on time, some have slack, and some break their links or their windows.
 pub fn careless_starts(edit rng: random.Rng, jobs: [Job]) -> List<Int> {
-  var starts = List<Int>()
-  for at in 0..jobs.size {
+  var starts = jobs.map(job => job.not_before)
+  for at, job in jobs {
+    if not job.opens.is_empty() { continue }
     error = if rng.chance(0.5) { 0 } else { rng.below(80) - 40 }
-    starts.push(in_turn(jobs, at, starts, (earliest(bonds(jobs, at), starts) else 0) + error))
+    starts[at] = in_turn(jobs, at, starts, (earliest(bonds(jobs, at), starts) else 0) + error)
+    if rng.chance(0.8) { starts[at] = fit(jobs, starts, job, starts[at]) }
   }
 
   starts
@@ -145,7 +230,7 @@ pub fn count_early_jobs(jobs: [Job], starts: [Int]) -> Int {
 pub type Manner = closes_gaps | never_pulls | keeps_slack
 
 // Moves one job, and goes over the others again and again until none has to move. A link that was
-// broken may stay as broken as it was.
+// broken may stay as broken as it was, and a job that was outside its windows ignores them.
 pub fn replan(manner: Manner, jobs: [Job], was: [Int], moved: Int, start: Int) -> List<Int> {
   accepted = List.filled_by(jobs.size, at => {
     bonds(jobs, at).map(bond => Bond { ..bond, gap: min(bond.gap, was[at] - was[bond.leader]) })
@@ -156,14 +241,25 @@ pub fn replan(manner: Manner, jobs: [Job], was: [Int], moved: Int, start: Int) -
   loop {
     previous = copy now
     for at, list in accepted {
-      (some(could), some(can)) = (earliest(list, was), earliest(list, now)) else continue
       if at == moved { continue }
-      slack = was[at] - could
-      now[at] = match manner {
-        :keeps_slack => can + slack
-        :closes_gaps if slack == 0 => can
-        else => max(can, was[at])
+      job = if fits(jobs, was, jobs[at], was[at]) {
+        jobs[at]
+      } else {
+        Job { ..jobs[at], crew: [], during: [] }
       }
+
+      var wanted = was[at]
+      if (earliest(list, was), earliest(list, now)) is (some(could), some(linked)) {
+        slack = was[at] - fit(jobs, was, job, could)
+        can = fit(jobs, now, job, linked)
+        wanted = match manner {
+          :keeps_slack => can + slack
+          :closes_gaps if slack == 0 => can
+          else => max(can, was[at])
+        }
+      }
+
+      now[at] = fit(jobs, now, job, wanted)
     }
 
     if now == previous { return now }
