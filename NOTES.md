@@ -74,6 +74,8 @@
 ### Patches
 - If either plan has `opens:`, `every:` or `during:`, the patch is in the third format, which treats
   circles and milestones as the second does. `diff --first-format` then exits with 1.
+- In the third format, a crew member's tied tasks keep their old order, whatever their links, if that
+  saves corrections, or costs none and no task was edited.
 - Stations are upgraded first. One that isn't refuses a patch in a later format, and keeps its plan.
 - Patches aren't proof against forgery. Anyone who has the old plan can make one, and a damaged one
   has about 1 chance in 4 billion of passing its check.

@@ -18,8 +18,19 @@ table Ending | text: Str {
   comment    | " # é\n\n# more\n"
 }
 
-data Line { name: Few, start: Start, duration: plan.Length, words: List<Word>, ending: Ending }
-data Sketch { has_title: Bool, lines: List<Line>, is_cut_short: Bool }
+// The windows have the crew members' names. A period of 0 is left out.
+type Role = plain | during(Bool) | opens(Bool, plan.Length)
+
+data Line {
+  name: Few,
+  start: Start,
+  duration: plan.Length,
+  words: List<Word>,
+  role: Role,
+  ending: Ending,
+}
+
+data Sketch { has_title: Bool, has_windows: Bool, lines: List<Line>, is_cut_short: Bool }
 
 fn Sketch.text(self) -> Text {
   var text = if @has_title { "# title\n" } else { "" }, names = Set<Int>()
@@ -32,7 +43,16 @@ fn Sketch.text(self) -> Text {
     }
 
     text.add("t{line.name} {start} {line.duration}")
+    role = if @has_windows { line.role } else { Role.plain }
+    text.add(match role {
+      :plain => ""
+      :during(window) => " during:{window}"
+      :opens(window, 0) => " opens:{window}"
+      :opens(window, period) => " opens:{window} every:{period}"
+    })
+
     for word in line.words {
+      if role is :opens(_, _) { break }
       text.add(match word {
         :after(name, lag) => " after:t{name}+{lag}"
         :beside(name) => " with:t{name}"
@@ -60,8 +80,26 @@ test "the starts can change in any way at all" (before: Sketch, starts: List<Sta
 
 test "a plan that hasn't changed needs nothing, however tangled its links" (sketch: Sketch) {
   changes = compare(sketch.text(), sketch.text())
-  expect changes.edits == Edits {} and changes.surprises == Surprises {}
+  format: Format = if ["opens:", "during:"].any(word => sketch.text().contains(word)) {
+    :third
+  } else {
+    :first
+  }
+
+  expect changes.edits == Edits {} and changes.surprises == Surprises { format }
   expect changes.encode().size == 11
+}
+
+test "windows at the ends of time, that never agree, still give the new plan" {
+  far = plan.max_time
+  (early, late, length) = (each(-far, far), each(-far, 0, far), each(0, far))
+  windows =
+    "a {early} {length} opens:a every:{each(1, far - 1)}\nb 1 {length} opens:b every:{far}\n"
+  links = "{length} after:x+{far} during:a during:b"
+  old_text = "{windows}x -{far} 0\nt 1 {links}\n"
+  new_text = "{windows}x {far} {far}\nt {late} {links}\nadded -{far} {links}\n"
+  expect apply(old_text, diff(old_text, new_text)) == new_text.bytes
+  expect apply(new_text, diff(new_text, old_text)) == old_text.bytes
 }
 
 // Names and gaps that a wording might not keep when it's read again on its own.
@@ -300,6 +338,36 @@ test "a delay is the only correction, however many milestones mark the tasks' st
   expect corrections_in(late, early) == 1
 }
 
+test "a crew member's tied tasks keep their order in a plan with windows, if nothing changed it" {
+  tied = each(
+    "a 0 0 after:b crew:ana\nb 0 0 after:a crew:ana\n",
+    "a 0 5 crew:ana\nb 0 5 crew:ana\nmark 0 0 with:b\n",
+  )
+
+  text = "day 0 100 opens:ana\n{tied}"
+  expect diff(text, text).size == 11
+  expect corrections_in(text, text + "other 0 1\n") == 0
+  expect corrections_in(text + "other 0 1\n", text + "other 7 1\n") == 1
+}
+
+// Most tasks tie, and there are only two lengths.
+test "in a plan with windows and many ties, tasks that nothing moved need no correction" (
+  seed: u32,
+) {
+  var rng = random.new(seed), text = "day 0 {rng.below(9)} opens:c0 every:{1 + rng.below(9)}\n"
+  for id in 0..10 {
+    text.add("t{id} {rng.below(2)} {5 * rng.below(2)} crew:c{rng.below(2)}")
+    for _ in 0..rng.below(3) {
+      text.add(" {if rng.chance(0.5) { "after" } else { "with" }}:t{rng.below(10)}")
+    }
+
+    text.add("\n")
+  }
+
+  expect diff(text, text).size == 11
+  expect corrections_in(text + "other 0 1\n", text + "other 7 2\n") == 1
+}
+
 type Change = resize | remove | link | reassign | insert | postpone
 
 test "what other edits push or pull needs no correction" (seed: u32, changes: List<Change>) {
@@ -377,6 +445,7 @@ table Phrase | text: Str {
   link       | " after:t1 crew:true\n"
   own_task   | "x 0 3 with:t0 crew:false\n"
   same_name  | "t1 0 999999999999999999 after:t2+999999999999999999\n"
+  opening    | "w 0 4 opens:true every:5\n"
   unfinished | "y 7 1"
 }
 

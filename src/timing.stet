@@ -189,7 +189,7 @@ pub fn Surprises.find(
     received is some(walk) and walk.needs(result.habit, result.corrections, actual)
   }
 
-  if catalog.mentions_windows { return find_in(:third, catalog, before, draft, actual).0 }
+  if catalog.mentions_windows { return find_with_windows(catalog, before, draft, actual) }
 
   (first, has_circle) = find_in(:first, catalog, before, draft, actual)
   if newest == :first or first.corrections.is_empty() { return first }
@@ -200,18 +200,35 @@ pub fn Surprises.find(
   if other.corrections.size < first.corrections.size { other } else { first }
 }
 
-// Also returns whether the new plan has a circle.
+// Ranking ties by their links again can undo the old ranking, as in a circle, and so cost
+// corrections where nothing moved. There's no first format to fall back on here, so the old order
+// is tried too.
+fn find_with_windows(catalog: Catalog, before: [Task], draft: Draft, actual: [Time]) -> Surprises {
+  require actual.size == draft.tasks.size
+
+  (ranked, _) = find_in(:third, catalog, before, draft, actual)
+  if ranked.queues.is_empty() { return ranked }
+
+  (kept, _) = find_in(:third, catalog, before, draft, actual, keeps_ties: true)
+  saved = ranked.corrections.size - kept.corrections.size
+  if saved > 0 or (saved == 0 and draft.tasks == before) { kept } else { ranked }
+}
+
+// Also returns whether the new plan has a circle. If it `keeps_ties`, a crew member's tasks that
+// tie stay in their order, as in the first format.
 fn find_in(
   format: Format,
   catalog: Catalog,
   before: [Task],
   draft: Draft,
   actual: [Time],
+  keeps_ties: Bool = false,
 ) -> (Surprises, Bool) {
   require actual.size == draft.tasks.size
 
   var baseline = Baseline.new(format, catalog, before, draft)
-  ranks = format.ranks(catalog, draft.tasks, actual, () => baseline.order(draft.tasks))
+  ranking: Format = if keeps_ties { :first } else { format }
+  ranks = ranking.ranks(catalog, draft.tasks, actual, () => baseline.order(draft.tasks))
   queues = sort_queues(edit baseline.queues, draft.tasks, actual, ranks)
   walk = baseline.walk(format, catalog, draft)
   (habit, corrections) = walk.correct(actual)
