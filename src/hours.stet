@@ -1,6 +1,6 @@
 // Keeps tasks inside their windows. A task is known here by its position in the list of tasks, and
 // a window by the order in which they're first opened.
-import ./forecast { Prediction, Ready }
+import ./forecast { Habit, Past, Prediction, Ready }
 import ./plan { Catalog, Length, Name, Task, Time }
 import ./window { Opening, Window }
 
@@ -89,6 +89,13 @@ pub fn Calendar.fit(self, task: Size, time: Prediction) -> Prediction {
 
 pub fn Calendar.fit_ready(self, task: Size, ready: Ready?) -> Ready? {
   Ready(@fit(task, try ready))
+}
+
+// Returns the habit's prediction, fitted. The `ready` time has been fitted already, and a search
+// can be long, so that one isn't made again.
+pub fn Calendar.predict(self, task: Size, habit: Habit, past: Past?, ready: Ready?) -> Prediction {
+  time = forecast.predict(habit, past, ready)
+  if time == ready { time } else { @fit(task, time) }
 }
 
 // Returns the latest of the first starts that each window allows, or none if one has no more. The

@@ -152,7 +152,7 @@ fn corrections_for(
     invariant corrections.size
       == tasks_below(actual.size)[..task].count(each => misses(habit, pasts, readies, actual, each))
 
-    amount = start - calendar.fit(task, predict(habit, pasts.get(task), readies[task]))
+    amount = start - calendar.predict(task, habit, pasts.get(task), readies[task])
     if amount != 0 { corrections.push(Correction { task, amount }) }
   }
 
@@ -175,7 +175,7 @@ pub fn Walk.follow(self, habit: Habit, corrections: [Correction]) -> List<Time>?
     }
 
     ready = calendar.fit_ready(task, @graph.ready(task, starts))
-    prediction = calendar.fit(task, predict(habit, @pasts.get(task), ready))
+    prediction = calendar.predict(task, habit, @pasts.get(task), ready)
     starts[task] = try corrected(prediction, amounts[task])
   }
 

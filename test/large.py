@@ -1,6 +1,7 @@
 #!/usr/bin/env python3
 """Sends revisions of a plan of 200,000 tasks through the built program, and checks each patch's
 size. An argument gives another number of tasks."""
+import bisect
 import os
 import random
 import subprocess
@@ -41,6 +42,39 @@ def with_stray_link(rows):
     return list(reversed(rows[:30] + [stray] + rows[31:]))
 
 
+def with_windows(delay):
+    """One crew member's tasks, who sleeps at night. Some wait for one of 10,000 passes."""
+    passes = [n * (COUNT // 200 + 101) + n * n % 7 for n in range(10_000)]
+    rows, start = [(360, "day 360 840 opens:ana every:1440\n")], 360 + delay
+    for n in range(COUNT):
+        needs_pass = n % 500 == 499
+        while True:
+            if not 360 <= start % 1440 <= 1190:
+                start += (360 - start) % 1440
+            opens = passes[bisect.bisect_left(passes, start - 20)]
+            if not needs_pass or opens <= start:
+                break
+            start = opens
+        rows.append((start, f"t{n} {start} 10 crew:ana{' during:comms' * needs_pass}\n"))
+        start += 10
+    return rows + [(at, f"pass-{at} {at} 30 opens:comms\n") for at in passes]
+
+
+def with_short_passes(delay):
+    """Of 10,000 ever longer passes, only the first and the last have room for the tasks."""
+    passes = [(100 * n, f"pass-{n} {100 * n} {n or 9999} opens:comms\n") for n in range(10_000)]
+    start = 999_900 if delay else 0
+    rows = [(start, f"t{n} {start} 9999 with:first during:comms\n") for n in range(COUNT)]
+    return [(delay, f"first {delay} 1\n")] + rows + passes
+
+
+def with_rival_windows(delay):
+    """Two windows take 10,000 turns and only agree at first, so each delayed task makes 100 jumps."""
+    turns = [(20 * n, f"turn-{n} {20 * n} 10 opens:{'ab'[n % 2]}\n") for n in range(1, 10_000)]
+    rows = [(delay, f"t{n} {delay} 10 with:first during:a during:b\n") for n in range(COUNT)]
+    return [(delay, f"first {delay} 10\n"), (0, "both 0 10 opens:a opens:b\n")] + rows + turns
+
+
 def timed(*arguments):
     began = time.monotonic()
     subprocess.run([os.environ["PROGRAM"], *arguments], check=True, timeout=60)
@@ -73,3 +107,6 @@ send("one stray link", with_stray_link(planned), with_stray_link(delayed), 20)
 send("one added, one removed", planned, schedule(tasks[:30] + [repair] + tasks[31:]), 80)
 send("one delay, listed by start", sorted(planned), sorted(delayed), 16)
 send("one delay", planned, delayed, 16)
+send("one delay, with nights and passes", with_windows(0), with_windows(50_000), 16)
+send("one delay, past short passes", with_short_passes(0), with_short_passes(1), 16)
+send("one delay, with windows that never agree", with_rival_windows(0), with_rival_windows(1), 16)
