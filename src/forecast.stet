@@ -6,9 +6,12 @@
 
 import ./plan { Time, max_time }
 
+// No task waits longer than this for a window, so that every correction fits in an Int.
+pub const max_ready = 6 * max_time
+
 // Another task's start, plus its duration and a lag, less any overlap that's allowed. Waiting for a
-// window can make it later, up to a limit that keeps every correction within an Int.
-pub type Ready = Int where -5 * max_time <= it <= 6 * max_time
+// window can make it later.
+pub type Ready = Int where -5 * max_time <= it <= max_ready
 
 // A prediction may lie outside the times that a plan can hold. It's then simply wrong.
 pub type Prediction = Int where -5 * max_time <= it <= 8 * max_time

@@ -1,6 +1,8 @@
 // Keeps tasks inside their windows. A task is known here by its position in the list of tasks, and
 // a window by the order in which they're first opened.
-import ./forecast { Habit, Past, Prediction, Ready }
+part timetable
+
+import ./forecast { Habit, Past, Prediction, Ready, max_ready }
 import ./plan { Catalog, Length, Name, Task, Time }
 import ./window { Opening, Window }
 
@@ -59,6 +61,7 @@ pub type Calendar { hours: read Hours, windows: List<Window> }
 // Only the openings' `starts` matter.
 pub fn Hours.calendar(self, starts: [Time]) -> Calendar {
   from self
+  claim result.timetable() == @timetable(starts)
 
   windows = @openers.map(openers => {
     Window.new(openers.map(opener => {
@@ -70,15 +73,23 @@ pub fn Hours.calendar(self, starts: [Time]) -> Calendar {
 }
 
 pub fn Calendar.fits(self, task: Size, start: Time) -> Bool {
+  claim result == @timetable().fits(task, start)
+
   need = @hours.needs.get(task) else return true
   @jump(need, start) == start
 }
 
 // Returns the first start from `time` on at which a task fits, or `time` if the search finds none.
 pub fn Calendar.fit(self, task: Size, time: Prediction) -> Prediction {
+  claim result == @timetable().fit(task, time)
+
   need = @hours.needs.get(task) else return time
   var start = time
-  for _ in 0..=max_jumps {
+  for jumps in 0..max_jumps + 1 {
+    invariant start == time or start <= max_ready
+    invariant @timetable().search(task, time, 100)
+      == if jumps <= 100 { @timetable().search(task, start, 100 - jumps) } else { none }
+
     next = @jump(need, start) else break
     if next == start { return start }
     start = next
@@ -88,12 +99,17 @@ pub fn Calendar.fit(self, task: Size, time: Prediction) -> Prediction {
 }
 
 pub fn Calendar.fit_ready(self, task: Size, ready: Ready?) -> Ready? {
+  claim result == @timetable().fit_ready(task, ready)
+
   Ready(@fit(task, try ready))
 }
 
 // Returns the habit's prediction, fitted. The `ready` time has been fitted already, and a search
 // can be long, so that one isn't made again.
 pub fn Calendar.predict(self, task: Size, habit: Habit, past: Past?, ready: Ready?) -> Prediction {
+  proved require @timetable().fit_ready(task, ready) == ready
+  claim result == @timetable().predict(task, habit, past, ready)
+
   time = forecast.predict(habit, past, ready)
   if time == ready { time } else { @fit(task, time) }
 }
@@ -101,8 +117,12 @@ pub fn Calendar.predict(self, task: Size, habit: Habit, past: Past?, ready: Read
 // Returns the latest of the first starts that each window allows, or none if one has no more. The
 // search also ends far past the last time that a plan can hold, where no correction could undo it.
 fn Calendar.jump(self, need: Need, time: Prediction) -> Ready? {
+  claim result == @timetable().jump(need, time)
+
   var latest: Int = time
-  for number in need.windows {
+  for at, number in need.windows {
+    invariant @timetable().latest_first_start(need.windows[..at], time, need.duration) == latest
+
     latest = max(latest, try @windows[number].first_start(time, need.duration))
   }
 
