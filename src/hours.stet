@@ -49,7 +49,13 @@ pub fn Hours.of(catalog: Catalog, tasks: [Task]) -> Hours {
 
 // The tasks that open windows. One that opens several is listed for each.
 pub fn Hours.opening_tasks(self) -> List<Size> {
+  claim every task: Size { result.has(task) == @is_opening(task) }
+
   @openers.flat_map(openers => openers.map(opener => opener.task))
+}
+
+pub fn Hours.has_windows(self, task: Size) -> Bool {
+  @needs.get(task) is some(need) and not need.windows.is_empty()
 }
 
 // From now on, the task has no windows.

@@ -138,6 +138,14 @@ fn Graph.edges_of(self, task: Size) -> [Edge] {
   @edges[@firsts[task]..@ends[task]]
 }
 
+pub fn Graph.has_leaders(self, task: Size) -> Bool {
+  claim result == @is_led(task)
+
+  not @edges_of(task).is_empty()
+}
+
+pub spec fn Graph.is_led(self, task: Size) -> Bool { not @links(task).is_empty() }
+
 // The earliest start that all of a task's links allow, or none if it has none to go by.
 pub spec fn Graph.ready_time(self, task: Int, starts: [Time]) -> Ready? {
   earliest_start(@links(task), starts)

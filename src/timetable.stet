@@ -9,6 +9,12 @@ pub spec fn Hours.timetable(self, starts: [Time]) -> Timetable {
   Timetable { needs: @needs, windows: @openers.map(openers => openings_at(openers, starts)) }
 }
 
+pub spec fn Hours.is_opening(self, task: Size) -> Bool {
+  any openers in @openers {
+    any opener in openers { opener.task == task }
+  }
+}
+
 spec fn openings_at(openers: [Opener], starts: [Time]) -> [Opening] {
   openers.map(opener => {
     Opening {
@@ -134,4 +140,12 @@ pub proof fn links_are_kept(times: Timetable, task: Size, habit: Habit, past: Pa
 pub proof fn undisturbed_task_stays(times: Timetable, task: Size, habit: Habit, past: Past) {
   require times.fits(task, past.start)
   claim times.predict(task, habit, past, past.ready) == past.start
+}
+
+pub proof fn only_openings_matter(hours: Hours, some_starts: [Time], other_starts: [Time]) {
+  require every task: Size {
+    if hours.is_opening(task) { some_starts.get(task) == other_starts.get(task) }
+  }
+
+  claim hours.timetable(some_starts) == hours.timetable(other_starts)
 }

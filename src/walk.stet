@@ -7,7 +7,7 @@
 part proofs/walk
 
 import ./forecast { Habit, Past, Prediction, Ready, predict }
-import ./hours { Calendar, Hours }
+import ./hours { Calendar, Hours, Timetable }
 import ./links { Cuts, Graph, has_each_once }
 import ./plan { Time }
 
@@ -22,6 +22,11 @@ pub type Walk {
   starts: List<Time>,  // The old starts, and 0 for each added task.
 }
   claim has_each_once(@order, @starts.size) and @graph.puts_leaders_first(@order)
+  claim every task: Size {
+    if @hours.is_opening(task) {
+      task < @starts.size and not @graph.is_led(task) and not @hours.has_windows(task)
+    }
+  }
 
 pub fn Walk.new(
   take graph: Graph,
@@ -31,6 +36,8 @@ pub fn Walk.new(
   take starts: List<Time>,
 ) -> Walk {
   proved require graph.task_count() == starts.size, graph.are_in_circles(cuts)
+  require hours.opening_tasks()
+    .all(task => task < starts.size and not graph.has_leaders(task) and not hours.has_windows(task))
   claim result.task_count() == starts.size
 
   order = graph.dependency_order(cuts)
@@ -41,10 +48,13 @@ pub fn Walk.has_circle(self) -> Bool { @graph.is_cut_by(@order) }
 
 pub spec fn Walk.task_count(self) -> Int { @starts.size }
 
-// Whether a task is in a circle, or starts anywhere but where its leaders' actual starts predict.
+// Whether a task is in a circle, or starts anywhere but where the actual starts of its leaders and
+// its windows' openings predict.
 spec fn Walk.is_surprise(self, habit: Habit, task: Size, actual: [Time]) -> Bool {
+  times = @hours.timetable(actual)
+  ready = times.fit_ready(task, @graph.ready_time(task, actual))
   @graph.is_in_circle(task)
-    or predict(habit, @pasts.get(task), @graph.ready_time(task, actual)) != actual.get(task)
+    or times.predict(task, habit, @pasts.get(task), ready) != actual.get(task)
 }
 
 // Only surprises are corrected, and there are no more corrections than any habit has surprises.
@@ -62,7 +72,8 @@ pub spec fn Walk.leads_to(self, habit: Habit, corrections: [Correction], actual:
   opaque
 
   any readies: List<Ready?> {
-    @finds(readies, actual, @order.size) and corrects(corrections, habit, @pasts, readies, actual)
+    @finds(readies, actual, @order.size)
+      and corrects(corrections, habit, @hours.timetable(actual), @pasts, readies, actual)
   }
 }
 
@@ -76,6 +87,7 @@ pub fn Walk.correct(self, actual: [Time]) -> (Habit, List<Correction>) {
   var starts = copy @starts, readies = List<Ready?>.filled(actual.size, none)
   for step, task in @order {
     invariant starts == @known(step, actual) and @finds(readies, actual, step)
+    invariant are_fitted(readies, calendar.timetable())
 
     proof visited_once(self, step)
     readies[task] = calendar.fit_ready(task, @graph.ready(task, starts))
@@ -91,6 +103,7 @@ pub fn Walk.correct(self, actual: [Time]) -> (Habit, List<Correction>) {
 spec fn corrects(
   corrections: [Correction],
   habit: Habit,
+  times: Timetable,
   pasts: [Past],
   readies: [Ready?],
   actual: [Time],
@@ -99,18 +112,29 @@ spec fn corrects(
     // A task that lands where it's predicted has no correction, since an amount is never 0.
     and (every correction in corrections {
       correction.task < actual.size
-        and predict(habit, pasts.get(correction.task), readies[correction.task]) + correction.amount
-          == actual[correction.task]
+        and times.predict(
+          correction.task,
+          habit,
+          pasts.get(correction.task),
+          readies[correction.task],
+        ) + correction.amount == actual[correction.task]
     })
     // Every other task has one.
     and every task, start in actual {
-      predict(habit, pasts.get(task), readies[task]) == start
+      times.predict(task, habit, pasts.get(task), readies[task]) == start
         or corrections.any(correction => correction.task == task)
     }
 }
 
-spec fn misses(habit: Habit, pasts: [Past], readies: [Ready?], actual: [Time], task: Size) -> Bool {
-  predict(habit, pasts.get(task), readies.get(task) else none) != actual.get(task)
+spec fn misses(
+  habit: Habit,
+  times: Timetable,
+  pasts: [Past],
+  readies: [Ready?],
+  actual: [Time],
+  task: Size,
+) -> Bool {
+  times.predict(task, habit, pasts.get(task), readies.get(task) else none) != actual.get(task)
 }
 
 fn choose_habit(
@@ -120,10 +144,12 @@ fn choose_habit(
   actual: [Time],
 ) -> (Habit, List<Correction>) {
   require readies.size == actual.size
-  claim corrects(result.1, result.0, pasts, readies, actual)
+  spec times = calendar.timetable()
+  proved require are_fitted(readies, times)
+  claim corrects(result.1, result.0, times, pasts, readies, actual)
   claim every habit: Habit {
     result.1.size
-      <= tasks_below(actual.size).count(task => misses(habit, pasts, readies, actual, task))
+      <= tasks_below(actual.size).count(task => misses(habit, times, pasts, readies, actual, task))
   }
 
   var best = Habit.push_and_pull, fewest = corrections_for(best, calendar, pasts, readies, actual)
@@ -143,14 +169,16 @@ fn corrections_for(
   actual: [Time],
 ) -> List<Correction> {
   require readies.size == actual.size
-  claim corrects(result, habit, pasts, readies, actual)
+  spec times = calendar.timetable()
+  proved require are_fitted(readies, times)
+  claim corrects(result, habit, times, pasts, readies, actual)
   claim result.size
-    == tasks_below(actual.size).count(task => misses(habit, pasts, readies, actual, task))
+    == tasks_below(actual.size).count(task => misses(habit, times, pasts, readies, actual, task))
 
   var corrections = List<Correction>()
   for task, start in actual {
-    invariant corrections.size
-      == tasks_below(actual.size)[..task].count(each => misses(habit, pasts, readies, actual, each))
+    invariant corrections.size == tasks_below(actual.size)[..task]
+      .count(each => misses(habit, times, pasts, readies, actual, each))
 
     amount = start - calendar.predict(task, habit, pasts.get(task), readies[task])
     if amount != 0 { corrections.push(Correction { task, amount }) }
@@ -166,8 +194,15 @@ pub fn Walk.follow(self, habit: Habit, corrections: [Correction]) -> List<Time>?
   }
 
   amounts = try amounts_by_task(corrections, @starts.size)
+  proof openings_are_corrected(self, habit, corrections, amounts)
   opening_starts = try @opening_starts(habit, amounts)
   calendar = @hours.calendar(opening_starts)
+  prove every actual: List<Time> {
+    if @leads_to(habit, corrections, actual) { calendar.timetable() == @hours.timetable(actual) }
+  } by {
+    hours.only_openings_matter(@hours, opening_starts, actual)
+  }
+
   var starts = copy @starts
   for step, task in @order {
     invariant every actual: List<Time> {
@@ -185,6 +220,15 @@ pub fn Walk.follow(self, habit: Habit, corrections: [Correction]) -> List<Time>?
 
 // Returns the starts with just the openings moved, or none if a correction doesn't fit.
 fn Walk.opening_starts(self, habit: Habit, amounts: [Int]) -> List<Time>? {
+  require amounts.size == @starts.size
+  claim every actual: List<Time> {
+    if @corrects_openings(habit, amounts, actual) {
+      result is some(found) and every task: Size {
+        if @hours.is_opening(task) { found.get(task) == actual.get(task) }
+      }
+    }
+  }
+
   var starts = copy @starts
   for task in @hours.opening_tasks() {
     starts[task] = try corrected(predict(habit, @pasts.get(task), none), amounts[task])

@@ -20,8 +20,38 @@ spec fn Walk.known(self, steps: Int, actual: [Time]) -> List<Time> {
 spec fn Walk.finds(self, readies: [Ready?], actual: [Time], steps: Int) -> Bool {
   readies.size == @starts.size and actual.size == @starts.size and every step, task in @order {
     if step < steps {
-      task < readies.size and readies[task] == @graph.ready_time(task, @known(step, actual))
+      task < readies.size
+        and readies[task]
+          == @hours.timetable(actual).fit_ready(task, @graph.ready_time(task, @known(step, actual)))
     }
+  }
+}
+
+spec fn are_fitted(readies: [Ready?], times: Timetable) -> Bool {
+  every task, ready in readies { times.fit_ready(task, ready) == ready }
+}
+
+// Whether the amounts take each opening to its actual start.
+spec fn Walk.corrects_openings(self, habit: Habit, amounts: [Int], actual: [Time]) -> Bool {
+  every task: Size {
+    if @hours.is_opening(task) {
+      task < amounts.size
+        and task < actual.size
+        and predict(habit, @pasts.get(task), none) + amounts[task] == actual[task]
+    }
+  }
+}
+
+// An opening has no links and no windows, so its prediction needs no other start.
+proof fn openings_are_corrected(
+  walk: Walk,
+  habit: Habit,
+  corrections: [Correction],
+  amounts: [Int],
+) {
+  require amounts.size == walk.starts.size, spreads(amounts, corrections)
+  claim every actual: List<Time> {
+    if walk.leads_to(habit, corrections, actual) { walk.corrects_openings(habit, amounts, actual) }
   }
 }
 
@@ -65,19 +95,24 @@ proof fn all_is_known_at_the_end(walk: Walk) {
 
 proof fn misses_are_surprises(walk: Walk, readies: [Ready?], actual: [Time]) {
   require walk.finds(readies, actual, walk.order.size)
+
+  spec times = walk.hours.timetable(actual)
   claim every habit: Habit {
     every task in 0..actual.size {
-      if misses(habit, walk.pasts, readies, actual, task) { walk.is_surprise(habit, task, actual) }
+      if misses(habit, times, walk.pasts, readies, actual, task) {
+        walk.is_surprise(habit, task, actual)
+      }
     }
   }
 
   claim every habit: Habit {
-    tasks_below(actual.size).count(task => misses(habit, walk.pasts, readies, actual, task))
+    tasks_below(actual.size).count(task => misses(habit, times, walk.pasts, readies, actual, task))
       <= tasks_below(actual.size).count(task => walk.is_surprise(habit, task, actual))
   }
 
   prove every step, task in walk.order {
-    walk.graph.is_in_circle(task) or readies[task] == walk.graph.ready_time(task, actual)
+    walk.graph.is_in_circle(task)
+      or readies[task] == times.fit_ready(task, walk.graph.ready_time(task, actual))
   } by {
     visited_tasks_are_known(walk, step, actual)
 
