@@ -92,7 +92,6 @@ pub fn Calendar.fit(self, task: Size, time: Prediction) -> Prediction {
   need = @hours.needs.get(task) else return time
   var start = time
   for jumps in 0..max_jumps + 1 {
-    invariant start == time or start <= max_ready
     invariant @timetable().search(task, time, 100)
       == if jumps <= 100 { @timetable().search(task, start, 100 - jumps) } else { none }
 

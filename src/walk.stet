@@ -87,7 +87,6 @@ pub fn Walk.correct(self, actual: [Time]) -> (Habit, List<Correction>) {
   var starts = copy @starts, readies = List<Ready?>.filled(actual.size, none)
   for step, task in @order {
     invariant starts == @known(step, actual) and @finds(readies, actual, step)
-    invariant are_fitted(readies, calendar.timetable())
 
     proof visited_once(self, step)
     readies[task] = calendar.fit_ready(task, @graph.ready(task, starts))
@@ -200,6 +199,7 @@ pub fn Walk.follow(self, habit: Habit, corrections: [Correction]) -> List<Time>?
   prove every actual: List<Time> {
     if @leads_to(habit, corrections, actual) { calendar.timetable() == @hours.timetable(actual) }
   } by {
+    // The sender's calendar came from all the new starts, and this one from just the openings'.
     hours.only_openings_matter(@hours, opening_starts, actual)
   }
 

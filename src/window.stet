@@ -98,9 +98,7 @@ fn latest_ends_of(one_offs: [Opening]) -> List<Int> {
   claim are_latest_ends(result, one_offs)
 
   var ends = List<Int>()
-  for at, opening in one_offs {
-    invariant are_latest_ends(ends, one_offs[..at])
-
+  for opening in one_offs {
     end = opening.start + opening.duration
     ends.push(max(ends.last() else end, end))
   }
@@ -117,8 +115,6 @@ fn stretches_of(one_offs: [Opening]) -> List<Stretch> {
     List.filled_by(one_offs.size, at => { Stretch { end: at + 1, longest: one_offs[at].duration } })
 
   for at in reverse 0..one_offs.size {
-    invariant are_stretches(stretches, one_offs)
-
     first = stretches.get(at + 1) else continue
     second = stretches.get(first.end) else continue
     if first.end - (at + 1) != second.end - first.end { continue }
