@@ -118,6 +118,40 @@ test "this build makes and applies the second format's first patches" {
   expect delta.diff(recording.old_text, recording.new_text) == bytes
 }
 
+const third_recordings: List<Recording> = [
+  // A task waits for morning, and then for a pass.
+  Recording {
+    old_text: "day 0 100 opens:ana every:200\npass 5 20 opens:w every:70\na 50 40 crew:ana\nb 90 10 crew:ana\nc 215 5 crew:ana during:w\n",
+    new_text: "day 0 100 opens:ana every:200\npass 5 20 opens:w every:70\na 60 40 crew:ana\nb 200 20 crew:ana\nc 220 5 crew:ana during:w\n",
+    hex: "c7a3a2c1ba1c4ef92153902b465d3193",
+  },
+  // An opening moves a task that's listed before it, but not one that didn't fit.
+  Recording {
+    old_text: "t 10 5 during:w\nu 0 5 during:w\np 10 5 opens:w\n",
+    new_text: "t 30 5 during:w\nu 0 5 during:w\np 30 5 opens:w\n",
+    hex: "c75061b5007fe517727d31d180",
+  },
+  // One task fits after 100 jumps, and the other would need 101.
+  Recording {
+    old_text: "a 0 1 opens:a every:20\nb 10 1 opens:b every:20\nc 1001 1 opens:a opens:b\n",
+    new_text: "a 0 1 opens:a every:20\nb 10 1 opens:b every:20\nc 1001 1 opens:a opens:b\nt 1001 1 with:b during:a during:b\nu 0 1 during:a during:b\n",
+    hex: "c76448e5c4ef7b73d96d9bdd080c080c481dda5d1a0e9888191d5c9a5b99ce9848191d5c9a5b99ce9882a6322ea40604063f",
+  },
+  // The search passes the end of time, and then its own limit.
+  Recording {
+    old_text: "a 0 1 opens:a every:999999999999999999\nb 1 1 opens:b every:999999999999999999\n",
+    new_text: "a 0 1 opens:a every:999999999999999999\nb 1 1 opens:b every:999999999999999999\nt 0 1 after:b+999999999999999999 during:a\nu 0 1 during:a during:b\n",
+    hex: "c79bfb7cac544f208b6d9d4e84060406240c2cce8cae474c45672727272727272727272727272727272727240c8eae4d2dcce74c215467752030203120647572696e673a6120647572696e673a62d303fbc16d674ec7fffde0",
+  },
+]
+
+test "this build makes and applies the third format's first patches" {
+  recording = third_recordings[each(0..third_recordings.size)]
+  bytes = codec.from_hex(recording.hex) else panic("a recording is in hex")
+  expect delta.apply(recording.old_text, bytes) == recording.new_text.bytes
+  expect delta.diff(recording.old_text, recording.new_text) == bytes
+}
+
 // The digests below depend on every draw from here on, so no other test shares these helpers.
 data Row { id: Int, start: Int, rest: Text }
 
@@ -200,4 +234,30 @@ test "a thousand revisions with many ties get the second format's first patches"
 
   expect in_second_format == 114
   expect digest == 2475274900399741482
+}
+
+// Some tasks become openings of the crew members' windows, so links lead to those too.
+test "a thousand tangled revisions with windows get the third format's first patches" {
+  var rng = random.new(3), digest: u64 = 0
+  for _ in 0..1000 {
+    var rows = List<Row>()
+    for id in 0..14 {
+      var row = drawn_row(edit rng, id)
+      if id == 0 or rng.chance(0.2) {
+        row.rest = "{rng.below(12)} opens:c{rng.below(4)}"
+        if rng.chance(0.6) { row.rest.add(" every:{1 + rng.below(15)}") }
+      } else if rng.chance(0.3) {
+        row.rest.add(" during:c{rng.below(4)}")
+      }
+
+      rows.push(row)
+    }
+
+    (old_text, new_text) = (text_of(rows), text_of(drawn_revision(edit rng, rows)))
+    bytes = delta.diff(old_text, new_text)
+    expect delta.apply(old_text, bytes) == new_text.bytes
+    digest = xxh.xxh64(bytes, digest)
+  }
+
+  expect digest == 3668035545220371068
 }
