@@ -4,6 +4,9 @@
 - **How far ahead does the search for a fit go?** The ticket only limits its jumps, but a correction
   has to fit in the 64 bits that today's layout gives it. So a start past about 6 × 10^18, six times
   the latest that a plan can hold, counts as no start, and the time is kept.
+- **Will one window have thousands of recurring openings?** It's assumed that it has a few. Each
+  search looks at all of them, so with 10,000, `diff` takes about 3 s for every 100,000 tasks that
+  have to wait once.
 
 ## Rules that must always hold
 1. The station gets exactly the new plan, even where the planners broke their own links.
@@ -54,15 +57,15 @@
 
 ### Windows
 - A task with `opens:WINDOW` is an opening of that window, from its start to its end, and with
-  `every:PERIOD` it recurs for ever. Otherwise it's an ordinary task, and links to it go by its first
-  occurrence.
+  `every:PERIOD` it recurs for ever. Otherwise it's an ordinary task, and links to it go by its
+  first occurrence.
 - A task's windows are those that it names by `during:`, and those named after its crew members. One
   with no opening is ignored.
 - A task fits if, for each of its windows, it lies within one occurrence of one opening, ends
   included. Openings never merge. A task that doesn't fit is no mistake.
-- These are mistakes: an opening with any link, even `crew:` or `during:`; `every:` twice, or without
-  `opens:`; a period that's 0 or isn't written like a duration; and a window's name that no crew
-  member could have.
+- These are mistakes: an opening with any link, even `crew:` or `during:`; `every:` twice, or
+  without `opens:`; a period that's 0 or isn't written like a duration; and a window's name that no
+  crew member could have.
 - To fit a time, the search jumps to the latest of the first starts that each window allows from
   then on, until the task fits. If a window has no such start, or the task doesn't fit after 100
   jumps, the time is kept.
@@ -74,8 +77,8 @@
 ### Patches
 - If either plan has `opens:`, `every:` or `during:`, the patch is in the third format, which treats
   circles and milestones as the second does. `diff --first-format` then exits with 1.
-- In the third format, a crew member's tied tasks keep their old order, whatever their links, if that
-  saves corrections, or costs none and no task was edited.
+- In the third format, a crew member's tied tasks keep their old order, whatever their links, if
+  that saves corrections, or costs none and no task was edited.
 - Stations are upgraded first. One that isn't refuses a patch in a later format, and keeps its plan.
 - Patches aren't proof against forgery. Anyone who has the old plan can make one, and a damaged one
   has about 1 chance in 4 billion of passing its check.

@@ -19,9 +19,10 @@ over the old plan, and refuses the patch if that plan changes meanwhile. The sec
 for standard input. The exit code is 1 for a mistake in a plan or a refused patch, 2 for a wrong
 command or an unreadable file, and 3 if the output couldn't be written.
 
-There are two formats of patch. The second does better with circular links and with milestones,
-which are tasks that take no time. `diff` only uses it when it saves corrections, since the first
-builds refuse it. For a station that has one of those, pass `--first-format`.
+There are three formats of patch, and a build refuses any that's later than its own. The second does
+better with circular links and with milestones, which are tasks that take no time, and `diff` only
+uses it when it saves corrections. The third is used whenever either plan has a word about windows.
+For a station that only has the first, pass `--first-format`, which exits with 1 for such a plan.
 
 ## Plans
 A plan has a task on each line, in any order: a name, a start, a duration and any links.
@@ -38,13 +39,35 @@ Times are whole numbers in any one unit, with up to 18 digits and no leading zer
 be negative. A name has no spaces, `#`, `+` or commas, and no two tasks have the same one. Links may
 be broken or circular, or name a task that isn't there.
 
+### Windows
+A window is when a crew member works, or when something such as a ground station can be used.
+
+    day  360 840 opens:ana opens:bo every:1440
+    pass  10  30 opens:comms every:92
+    call 470  20 crew:ana during:comms
+
+| Word | Meaning |
+|-|-|
+| `opens:WINDOW` | The window is open from this task's start to its end. Such a task can't have links |
+| `every:PERIOD` | The opening recurs after each period, for ever. The period is at least 1 |
+| `during:WINDOW` | The task needs that window, as well as any that's named after one of its crew |
+
+A task *fits* if, for each of its windows, it lies wholly within one occurrence of one opening, ends
+included. Openings never merge, and a window with none is ignored. A task that doesn't fit is no
+mistake.
+
 ## How it works
-1. Tasks are removed, edited and added, and any change to the order of a crew member's tasks is made.
+1. Tasks are removed, edited and added, and any change to the order of a crew member's tasks is
+   made.
 2. One walk in dependency order predicts each start. A task is pushed once its slack is used up, and
    pulled if it had none. A link that was already broken keeps its overlap. If the planners never
    pull, or keep their slack, the sender notices and says so in a few bits.
-3. A task that lands anywhere else gets a correction, and its followers go by the corrected start.
-4. If the plan is listed by start, the receiver sorts the lines itself.
+3. A task with windows waits for the first start that fits them, by their openings' new starts. That
+   wait isn't slack, so a task can be pulled back to the evening before. A task doesn't wait if it
+   didn't fit in the old plan, or if 100 jumps from one window's next start to another's find no
+   fit.
+4. A task that lands anywhere else gets a correction, and its followers go by the corrected start.
+5. If the plan is listed by start, the receiver sorts the lines itself.
 
 A patch carries a 32-bit check of each plan. These catch damage and mix-ups, but not forgery. The
 format is at the top of src/patch.stet.
@@ -56,29 +79,40 @@ format is at the top of src/patch.stet.
 | One task added and one removed | 999,944 | 63 bytes | 1.9 s | 0.8 s |
 | One delay in a circle of all the tasks | 1,000,000 | 15 bytes | 1.7 s | 0.4 s |
 | One delay, with a stray link to a late task | 999,961 | 16 bytes | 3.0 s | 1.1 s |
+| One delay, with nights and 10,000 passes | 1,000,000 | 14 bytes | 1.8 s | 0.6 s |
+| One delay, and every task makes 100 jumps | 1,000,001 | 11 bytes | 13 s | 6.0 s |
 | Every start and line shuffled | 1,000,000 | 10 MB | 8.8 s | 2.2 s |
 
-These come from test/large.py. One delay in a million tasks takes about 600 MB of memory.
+These come from test/large.py. One delay in a million tasks takes about 600 MB of memory. One-off
+openings are indexed, but each search looks at all of a window's recurring ones.
 
 ## What's proved, and what isn't
 **Proved**
-- Making a patch and applying one always come to an end, for any input, circular links included.
+- Making a patch and applying one always come to an end, for any input, circular links and odd
+  windows included.
 - Reading a plan loses nothing: its opening comments and its tasks, written with their own starts,
   are the same bytes again.
 - The walk visits each task once, and after all its leaders, apart from any in a circle with it.
 - If both ends have the same tasks, the receiver arrives at exactly the starts that the sender
-  meant, whatever the links, and lists the lines in the sender's order. That they have the same
-  tasks after the edits, and that the sender takes the right starts and order from the new plan, is
-  checked on every run.
-- Outside a circle, a task that lands where its leaders' new starts predict has no correction in the
-  patch. Whichever of the three habits the planners have, there are no more corrections than tasks
-  that miss its prediction or are in a circle. Working out each task's leaders, overlaps and old
-  slack from the plans is only tested, and so is packing the patch into bits. One stray link can put
-  most of a plan in a circle, and what a revision costs there is only tested too.
-- A prediction is never before the earliest start that the task's links allow. If that didn't move,
-  the task is predicted to stay, and if it did, the task moves no further and never the other way.
-  Here a link that was broken allows its old overlap, and one that's cut goes by its leader's old
-  start, so a prediction can break those.
+  meant, whatever the links and windows, and lists the lines in the sender's order. That they have
+  the same tasks after the edits, that an opening has no links, and that the sender takes the right
+  starts and order from the new plan, is checked on every run.
+- Outside a circle, a task that lands where the new starts of its leaders and openings predict has
+  no correction in the patch. Whichever of the three habits the planners have, there are no more
+  corrections than tasks that miss its prediction or are in a circle. Working out each task's
+  leaders, windows, overlaps and old slack from the plans is only tested, and so is packing the
+  patch into bits. One stray link can put most of a plan in a circle, and what a revision costs
+  there is only tested too.
+- A prediction is never before the earliest start that the task's links allow. For a task with no
+  windows, if that didn't move, the task is predicted to stay, and if it did, the task moves no
+  further and never the other way. Here a link that was broken allows its old overlap, and one
+  that's cut goes by its leader's old start, so a prediction can break those.
+- A task is predicted inside its windows, unless the search finds no fit. The search only gives up
+  if a window has no start left, after 100 jumps, or far past the last time that a plan can hold
+  (see NOTES.md), and it never passes over a start that fits. A task that still fits where it was is
+  predicted to stay, if the first fit that its links allow hasn't moved. Finding a task's windows
+  and their openings in the plan, and leaving out those of a task that didn't fit before, is only
+  tested.
 - No bytes can crash the decoding of a patch.
 - `apply` only writes a plan if both it and the old one match the patch's checks, and `diff` only
   writes a patch that it has tried.
@@ -90,14 +124,15 @@ Apart from the one on decoding, these don't rule out a crash, and none of them l
   round trip, from text to bits and back, isn't proved.
 
 **Only tested**
-- Any pair of valid plans gets a patch, including ones with broken, circular and dangling links, or
-  odd names and spacing.
+- Any pair of valid plans gets a patch, including ones with broken, circular and dangling links, odd
+  windows, or odd names and spacing. An unchanged plan costs no correction.
 - This build applies each format's first patches, and makes the same ones, for some recorded
   revisions and a thousand drawn ones (src/builds.tests).
 - Against separate, plain planners: moving one task costs one correction, with broken links and any
   of the three habits, and at most one more for each simple circle that it disturbs. With planners
   who push and pull and break no link, what's moved by added, removed, resized, relinked or
-  reordered tasks costs none.
+  reordered tasks costs none. Without circles, both hold with nights and passes too. So does the
+  first with windows that run out or never agree, and when the task that moves is an opening.
 - With stray links, moving one task costs at most one more correction for each task that starts
   before its leader. Milestones add none to a delay, if they mark a task's start or their links give
   their order.

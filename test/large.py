@@ -69,7 +69,7 @@ def with_short_passes(delay):
 
 
 def with_rival_windows(delay):
-    """Two windows take 10,000 turns and only agree at first, so each delayed task makes 100 jumps."""
+    """Two windows take 10,000 turns and only agree at first, so a late task makes 100 jumps."""
     turns = [(20 * n, f"turn-{n} {20 * n} 10 opens:{'ab'[n % 2]}\n") for n in range(1, 10_000)]
     rows = [(delay, f"t{n} {delay} 10 with:first during:a during:b\n") for n in range(COUNT)]
     return [(delay, f"first {delay} 10\n"), (0, "both 0 10 opens:a opens:b\n")] + rows + turns
