@@ -1,18 +1,18 @@
 # Notes
 
 ## Open questions about the spec
-- **How far ahead does the search for a fit go?** The ticket only limits its jumps, but a correction
-  has to fit in the 64 bits that today's layout gives it. So a start past about 6 × 10^18, six times
-  the latest that a plan can hold, counts as no start, and the time is kept.
-- **Will one window have thousands of recurring openings?** It's assumed that it has a few. Each
-  search looks at all of them, so with 10,000, `diff` takes about 3 s for every 100,000 tasks that
-  have to wait once.
+- **Which format does a plan with clock times get?** The ticket names none, but earlier builds can't
+  read such a plan, so by rule 6 its patch can't have a format byte that they know. It gets a new
+  one, and `diff --first-format` exits with 1, as it does for windows.
+- **Will planners write days with fewer than three digits?** It's assumed that few will. `100/08:00`
+  doesn't show whether days are padded, so each task that's pulled from there to `99/08:00` costs
+  about 4 bytes, and so does one from `10/08:00` to `09/08:00`. Neither costs a correction.
 
 ## Rules that must always hold
 1. The station gets exactly the new plan, even where the planners broke their own links.
 2. A task that lands where its links and windows predict needs no correction. So one delay costs one
    correction, however many tasks it moves and however many nights and passes they wait for, and an
-   unchanged plan costs none.
+   unchanged plan costs none. That holds in clock times too, across midnight as well.
 3. Tasks are added and removed before any time is predicted, so the tasks that this pushes or pulls
    need no correction either.
 4. Circular links never cause a hang. No windows, however odd, cause one either, or keep the station
@@ -23,6 +23,9 @@
    format. The predictions are a part of the format.
 7. A task is never predicted outside its windows, unless it was outside them before or the search
    finds no fit.
+8. Where every start is a clock time with a three-digit day, a revision that only moves tasks takes
+   no more bytes than it does in plain numbers.
+9. Clock times cost nothing to plans that have none: they get the same patches as before, as fast.
 
 ## Other rules
 ### Plans
@@ -35,6 +38,18 @@
 - Comment lines and blank lines belong to the task above them, and are sent again if they change
   tasks. So is padding that changes. Planners seldom line up their columns, and if they do, each
   start that gains or loses a digit costs about 3 bytes.
+
+### Clock times
+- A start may be `DAY/HH:MM`, which means DAY × 1440 + HH × 60 + MM. The day has one to three
+  digits, the hour is 00 to 23, the minute is 00 to 59, and there's no sign. Any other start that
+  isn't a plain number is a mistake, whose message gives both ways to write one.
+- Any task may have one, even an opening, and a plan may mix them with plain numbers. Durations,
+  lags and periods are plain numbers. Links, windows and predictions go by what a start means.
+- A task that moves is expected to keep its way of writing its start: as a plain number, or as a
+  clock time whose day is padded as it was. Any other way is an edit, of about 4 bytes.
+- If a corrected task's new start is a clock time, `explain` gives both of its times as clock times,
+  with three digits for the day. A prediction before `000/00:00` or after `999/23:59` is a plain
+  number.
 
 ### Predictions
 - A task is only pulled earlier if it started as soon as its links and windows allowed. One with
@@ -69,16 +84,22 @@
 - To fit a time, the search jumps to the latest of the first starts that each window allows from
   then on, until the task fits. If a window has no such start, or the task doesn't fit after 100
   jumps, the time is kept.
+- A start past about 6 × 10^18, six times the latest that a plan can hold, counts as no start, since
+  a correction has to fit in 64 bits.
+- A window is expected to have only a few recurring openings. Each search looks at all of them, so
+  with 10,000, `diff` takes about 3 s for every 100,000 tasks that have to wait once.
 - The earliest start that a task's links allow is fitted, in each plan by that plan's windows and
   duration. The habit's prediction is then fitted too. New windows go by their openings' new starts.
 - A task that didn't fit in the old plan is predicted as if it had no windows in either plan.
 - Windows never make a circle.
 
 ### Patches
-- If either plan has `opens:`, `every:` or `during:`, the patch is in the third format, which treats
-  circles and milestones as the second does. `diff --first-format` then exits with 1.
+- If either plan has `opens:`, `every:` or `during:`, the patch has the third format's predictions,
+  which treat circles and milestones as the second's do. `diff --first-format` then exits with 1.
 - In the third format, a crew member's tied tasks keep their old order, whatever their links, if
   that saves corrections, or costs none and no task was edited.
+- If either plan has a clock time, the patch is in the fourth, fifth or sixth format. These predict
+  as the first three do, and are chosen in the same way. `diff --first-format` then exits with 1.
 - Stations are upgraded first. One that isn't refuses a patch in a later format, and keeps its plan.
 - Patches aren't proof against forgery. Anyone who has the old plan can make one, and a damaged one
   has about 1 chance in 4 billion of passing its check.
