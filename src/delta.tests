@@ -10,7 +10,17 @@ import ./walk { Correction }
 // Plans made of these have repeated, circular, broken and dangling links, and ties.
 type Few = Int where 0 <= it < 6
 type Word = after(Few, Few) | beside(Few) | crew(Bool)
-type Start = near(Few) | anywhere(plan.Time)
+type Start = near(Few) | anywhere(plan.Time) | on_clock(Day, minute: Few, day_width: Few)
+
+// These are where a day gains a digit.
+table Day | number: Int {
+  first   | 0
+  ninth   | 9
+  tenth   | 10
+  late    | 99
+  later   | 100
+  last    | 999
+}
 
 table Ending | text: Str {
   plain      | "\n"
@@ -30,16 +40,24 @@ data Line {
   ending: Ending,
 }
 
-data Sketch { has_title: Bool, has_windows: Bool, lines: List<Line>, is_cut_short: Bool }
+data Sketch {
+  has_title: Bool,
+  has_windows: Bool,
+  has_clock_times: Bool,
+  lines: List<Line>,
+  is_cut_short: Bool,
+}
 
 fn Sketch.text(self) -> Text {
   var text = if @has_title { "# title\n" } else { "" }, names = Set<Int>()
   for line in @lines {
     if names.has(line.name) { continue }
     names.add(line.name)
-    start: Int = match line.start {
-      :near(time) => time
-      :anywhere(time) => time
+    start = match line.start {
+      :near(time) => "{time}"
+      :anywhere(time) => "{time}"
+      :on_clock(day, minute, _) if not @has_clock_times => "{1440 * day.number + minute}"
+      :on_clock(day, minute, width) => planner.clock_time(1440 * day.number + minute, min(width, 3))
     }
 
     text.add("t{line.name} {start} {line.duration}")
@@ -100,6 +118,12 @@ test "windows at the ends of time, that never agree, still give the new plan" {
   new_text = "{windows}x {far} {far}\nt {late} {links}\nadded -{far} {links}\n"
   expect apply(old_text, diff(old_text, new_text)) == new_text.bytes
   expect apply(new_text, diff(new_text, old_text)) == old_text.bytes
+}
+
+test "a start that's written in another way is rebuilt, and needs no correction" {
+  spellings = ["7735", "5/08:55", "05/08:55", "005/08:55"]
+  (was, now) = (spellings[each(0..4)], spellings[each(0..4)])
+  expect corrections_in("a {was} 5\nb 7740 1 after:a\n", "a {now} 5\nb 7740 1 after:a\n") == 0
 }
 
 // Names and gaps that a wording might not keep when it's read again on its own.
@@ -238,6 +262,23 @@ test "a delay is the only correction, however many nights and passes it crosses"
   delayed[0].not_before += 1 + rng.below(2000)
   expect correction_count(jobs, delayed) == 1
   expect correction_count(delayed, jobs) == 1
+}
+
+// The plan begins shortly before a midnight, at which the day may gain a digit.
+test "a delay is the only correction in clock times, across midnight too" (seed: u32, day: Day) {
+  var rng = random.new(seed), jobs = random_jobs(edit rng, 30)
+  if rng.chance(0.5) { planner.add_nights_and_passes(edit rng, edit jobs) }
+  for edit job in jobs { job.not_before += 1440 * min(day.number, 900) + 1200 }
+  var delayed = copy jobs
+  delayed[0].not_before += 1 + rng.below(2000)
+
+  // A width of 0 leaves a plain number.
+  mixed = List.filled_by(jobs.size, _ => rng.below(4))
+  for widths in [mixed, mixed.map(_ => 1), mixed.map(_ => 3)] {
+    early = planner.in_clock_times(plan_text(jobs), widths)
+    late = planner.in_clock_times(plan_text(delayed), widths)
+    expect corrections_in(early, late) == 1 and corrections_in(late, early) == 1
+  }
 }
 
 // The task that moves may be an opening.

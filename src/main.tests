@@ -8,6 +8,9 @@ const planned = "# Day 1\nwake 0 10 crew:ana\neat 10 20 crew:ana\ncall 35 5 afte
 const revised = "# Day 1\nwake 7 10 crew:ana\neat 17 20 crew:ana\ncall 42 5 after:eat+5\n"
 const extended = revised + "nap 47 9 after:call\n"
 
+const bad_start = "expected a start: a whole number of up to 18 digits, with no leading zero, "
+  + "or a clock time, DAY/HH:MM, from 0/00:00 to 999/23:59"
+
 // The scene starts with the plans, and the patch from the old one to the new.
 fn with_tool(scene: fn()) {
   files = [("old", planned), ("new", revised), ("newer", extended), ("typo", "a 0 1\nb 8:30 1\n")]
@@ -86,6 +89,25 @@ test "a mistake in an opening is reported by its line" with scenarios {
   })
 }
 
+test "a mistake in a plan with clock times is reported by its line" with scenarios {
+  wake = "wake 045/06:00 30\n"
+  (old_text, new_text, message) = each(
+    (wake, wake + "sleep 045/23:59 480\nsnack 045/24:00 10\n", "new:3: {bad_start}"),
+    (wake + "wash 045/6:30 15\n", wake, "old:2: {bad_start}"),
+    (
+      wake,
+      wake + "wash 045/06:30 000/00:15\n",
+      "new:2: expected a duration: a number of up to 18 digits, with no sign or leading zero",
+    ),
+  )
+
+  with_tool(() => {
+    write_file("old", old_text)
+    write_file("new", new_text)
+    expect run_command("diff old new -o patch") == failed(1, message)
+  })
+}
+
 test "the second input can be standard input" with scenarios {
   with_tool(() => {
     expect run_command("diff old - -o piped", input: revised) == CommandResult {}
@@ -96,7 +118,7 @@ test "the second input can be standard input" with scenarios {
 
 test "bad input exits with 1, and saves nothing" with scenarios {
   with_tool(() => {
-    mistake = "typo:2: expected a start: a whole number of up to 18 digits, with no leading zero"
+    mistake = "typo:2: {bad_start}"
     expect run_command("diff old typo -o out") == failed(1, mistake)
     expect run_command("diff typo new -o out") == failed(1, mistake)
     expect run_command("apply old new -o old") == failed(1, "new: this isn't a patch")

@@ -49,6 +49,11 @@ pub fn Notation.text(self, time: Int) -> Text {
   out.utf8_lossy()
 }
 
+// Whether two notations write a time in the same way.
+pub fn Notation.agrees_with(self, other: Notation, time: Int) -> Bool {
+  self == other or @text(time) == other.text(time)
+}
+
 // Reads a whole word, and also returns a notation that writes it back as it was.
 pub fn read_clock_time(word: [u8]) -> (ClockTime, Notation)? {
   width = word.size - "/HH:MM".size

@@ -3,9 +3,10 @@
 //     NAME START DURATION [after:TASK[+LAG] | with:TASK[+LAG] | crew:MEMBER | during:WINDOW]...
 //     NAME START DURATION opens:WINDOW... [every:PERIOD]
 //
-// A comment runs from # to the end of its line. Nothing is lost by reading: each task keeps the
-// text on both sides of its start, so it can be written again with another start and no other
-// change.
+// A start is a plain number or a clock time. A comment runs from # to the end of its line. Nothing
+// is lost by reading: each task keeps its start's notation and the text on both sides of it, so it
+// can be written again with another start and no other change.
+import ./notation { Notation, read_clock_time }
 
 // With 18 digits, a prediction and its correction both fit in an Int.
 pub const max_time = 999_999_999_999_999_999
@@ -24,6 +25,7 @@ pub data Link { kind: LinkKind, target: Name, lag: Length }
 pub data Task {
   name: Name,
   start: Time,
+  notation: Notation,
   duration: Length,
   first_link: Size,  // Its links are this range of the Catalog's.
   end_link: Size,
@@ -40,7 +42,7 @@ pub data Plan { preamble: [u8], tasks: List<Task> }
 
 pub table Mistake | message: Str {
   bad_name        | "a name can't be empty, or contain + or a comma"
-  bad_start       | "expected a start: a whole number of up to 18 digits, with no leading zero"
+  bad_start       | "expected a start: a whole number of up to 18 digits, with no leading zero, or a clock time, DAY/HH:MM, from 0/00:00 to 999/23:59"
   bad_duration    | "expected a duration: a number of up to 18 digits, with no sign or leading zero"
   bad_lag         | "expected a lag: a number of up to 18 digits, with no sign or leading zero"
   bad_link        | "expected after:TASK, with:TASK, crew:MEMBER, during:WINDOW, opens:WINDOW or every:PERIOD"
@@ -120,10 +122,8 @@ pub fn Catalog.read_task(edit self, take text: [u8], edit at: Size) -> Task fail
   if not is_word_end(text, at) { fail Mistake.bad_name }
 
   start_begins = text.skip(at, blanks)
-  is_negative = text.get(start_begins) == '-'
-  at = start_begins + Int(is_negative)
-  distance = read_length(text, edit at) else fail Mistake.bad_start
-  if is_negative and distance == 0 { fail Mistake.bad_start }
+  at = start_begins
+  (start, notation) = read_start(text, edit at) else fail Mistake.bad_start
   start_ends = at
 
   at = text.skip(at, blanks)
@@ -149,7 +149,8 @@ pub fn Catalog.read_task(edit self, take text: [u8], edit at: Size) -> Task fail
   at = next_task_line(text, next_line(text, at))
   Task {
     name,
-    start: if is_negative { -distance } else { distance },
+    start,
+    notation,
     duration,
     first_link,
     end_link: @links.size,
@@ -206,6 +207,19 @@ fn Catalog.read_name(edit self, text: [u8], edit at: Size) -> Name fails Mistake
   @names.get_or_insert(spelling, @names.size)
 }
 
+fn read_start(text: [u8], edit at: Size) -> (Time, Notation)? {
+  first = at
+  is_negative = skip_prefix(text, edit at, "-")
+  if read_length(text, edit at) is some(distance) {
+    if is_negative and distance == 0 { return none }
+    return (if is_negative { -distance } else { distance }, :plain)
+  }
+
+  at = first + text[first..].find_in_or_end(word_ends)
+  (time, notation) = try read_clock_time(text[first..at])
+  (time, notation)
+}
+
 // Reads a whole word as a number. A number has only one spelling, so it's written back as it was.
 fn read_length(text: [u8], edit at: Size) -> Length? {
   claim if result is some(length) {
@@ -253,6 +267,6 @@ pub fn Task.write(self, start: Time, edit out: List<u8>) {
   claim out == old out + @text_at(start)
 
   out.extend(@head)
-  out.extend_number(start, 10)
+  @notation.write(start, edit out)
   out.extend(@tail)
 }

@@ -17,6 +17,12 @@ test "a line gives a name, a start, a duration and links" {
   expect links.map(link => catalog.spelling(link.target).utf8_lossy()) == ["suit-up", "film", "ana"]
 }
 
+test "any task's start may be a clock time, among plain numbers" {
+  var catalog = Catalog.new()
+  plan = catalog.read_plan("a 045/08:55 240\nb 65335 1\nday 45/08:55\t9 opens:ana every:1440\n")
+  expect plan.tasks.map(task => task.start) == [65335, 65335, 65335]
+}
+
 test "a period goes with each window that its task opens, wherever it's written" {
   var catalog = Catalog.new()
   plan = catalog.read_plan("day 0 9 opens:ana every:24 opens:bo\nx 0 1 opens:a\ny 0 1 during:a\n")
@@ -51,12 +57,18 @@ test "a plan is written back byte for byte" {
     "\u{feff}# day 1\r\n\r\n  a\t0  5 \r\n# later\r\nb 5 0#note\r\n ",
     "réveil -999999999999999999 999999999999999999 after:nobody+999999999999999999",
     "day 0 9\tevery:999999999999999999  opens:ana#note\ncall 1 1 during:ana",
+    "a 5/00:00 1\nb 05/00:00 1\nc 005/00:00 1\nd 7200 1\ne\t999/23:59\r1",
   )
   expect rewritten(text) == text.bytes
 }
 
 test "only the start changes when a task is written with another" {
   expect rewritten("# 7\na7  7 7 after:b+7 # 7\n", 93) == "# 7\na7  100 7 after:b+7 # 7\n".bytes
+}
+
+test "a clock time keeps its padding when it's written with another start" {
+  expect rewritten("a 9/23:59 1\nb 08/23:59 1\nc 098/23:59 1 # 098/23:59\n", 1)
+    == "a 10/00:00 1\nb 09/00:00 1\nc 099/00:00 1 # 098/23:59\n".bytes
 }
 
 fn mistake_in(line: Str) -> Mistake? {
@@ -80,6 +92,15 @@ test mistake_in {
   "a -0 1"                                  => :bad_start
   "a +1 1"                                  => :bad_start
   "a 1000000000000000000 1"                 => :bad_start
+  "a 045/24:00 1"                           => :bad_start
+  "a 045/6:30 1"                            => :bad_start
+  "a -45/06:30 1"                           => :bad_start
+  "a 045/06:30x 1"                          => :bad_start
+  "a 045/ 06:30 1"                          => :bad_start
+  "a 045/06:30# 1"                          => :bad_duration
+  "a 045/06:30 000/00:15"                   => :bad_duration
+  "a 0 1 after:b+0/00:15"                   => :bad_lag
+  "a 0 1 opens:w every:1/00:00"             => :bad_period
   "a 0 # 1"                                 => :bad_duration
   "a 0 -1"                                  => :bad_duration
   "a 0 1 after:b+"                          => :bad_lag

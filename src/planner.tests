@@ -157,6 +157,26 @@ pub fn text_at(jobs: [Job], starts: [Int]) -> Text {
   places.map(at => line(jobs[at], starts[at])).join("")
 }
 
+pub fn clock_time(time: Int, day_width: Int) -> Text {
+  hours = time / 60
+  "{(hours / 24).zero_pad(day_width)}/{(hours % 24).zero_pad(2)}:{(time % 60).zero_pad(2)}"
+}
+
+// Rewrites the start on each line, with that line's width for its day, unless the width is 0.
+pub fn in_clock_times(text: Str, day_widths: [Int]) -> Text {
+  var rows = List<Text>()
+  for at, row in text.split('\n').list() {
+    var words = row.split(' ').map(word => copy word)
+    if words.get(1)?.to_int() is some(time) and day_widths[at] > 0 {
+      words[1] = clock_time(time, day_widths[at])
+    }
+
+    rows.push(words.join(" "))
+  }
+
+  rows.join("\n")
+}
+
 // The rest revises a plan by hand, as planners do. Here a job's id is its position.
 
 // A follower may start `gap` after its leader starts.

@@ -1,5 +1,5 @@
 // All that a revision changes besides its starts and the order of its lines: which tasks there
-// are, and their durations, links and comments.
+// are, and their durations, links, comments and notations.
 //
 // A task's *wording* is its text with 0 for its start, so it stays the same when the task moves.
 import ./plan { Catalog, Plan, Task }
@@ -57,7 +57,8 @@ pub fn Edits.between(catalog: Catalog, before: Plan, after: Plan) -> Edits {
 
     is_kept[position] = true
     now = after.tasks[position]
-    if was.head != now.head or was.tail != now.tail {
+    keeps_notation = was.notation.agrees_with(now.notation, now.start)
+    if was.head != now.head or was.tail != now.tail or not keeps_notation {
       edits.reworded.push(Rewording { task, splice: Splice.between(wording(was), wording(now)) })
     }
   }

@@ -20,6 +20,28 @@ test "new starts and a new order of lines aren't edits" {
   expect edits_to("# day 1\neat -5 20 after:wash\nwake 1000 10\nwash 7 5 after:wake\n") == Edits {}
 }
 
+fn is_edit(was: Str, now: Str) -> Bool {
+  var catalog = Catalog.new()
+  (old_text, new_text) = ("a {was} 1", "a {now} 1")
+  before = catalog.read_plan(old_text)
+  after = catalog.read_plan(new_text)
+  not Edits.between(catalog, before, after).reworded.is_empty()
+}
+
+test is_edit {
+  "099/23:00", "100/01:00" => false
+  "100/01:00", "009/23:00" => false
+  "9/23:00", "10/01:00"    => false
+  "10/01:00", "9/23:00"    => false
+  "99/23:00", "100/01:00"  => false
+  "09/23:00", "10/01:00"   => false
+  "100/01:00", "99/23:00"  => true
+  "10/01:00", "09/23:00"   => true
+  "045/08:55", "45/08:55"  => true
+  "045/08:55", "65335"     => true
+  "65335", "045/08:55"     => true
+}
+
 test "a rewording holds only what changed" {
   splice = Splice { front: 7, back: 13, middle: "2" }
   expect edits_to(morning.replace("wash 10 5", "wash 99 25"))
