@@ -6,7 +6,7 @@ import ./plan { BadLine, Catalog, Task, Time }
 import ./roster { Draft, Edits }
 import ./timing { Format, Surprises }
 
-pub type BadPlan = old_plan(BadLine) | new_plan(BadLine) | needs_third_format
+pub type BadPlan = old_plan(BadLine) | new_plan(BadLine) | needs_third_format | needs_clock_format
 
 pub table Refusal | message: Str {
   not_a_patch     | "this isn't a patch"
@@ -15,8 +15,8 @@ pub table Refusal | message: Str {
 }
 
 // Returns the patch that turns the first plan into the second, in no later format than the
-// `newest`.
-pub fn diff(old_text: [u8], new_text: [u8], newest: Format = :third) -> List<u8> fails BadPlan {
+// `newest`, if that's given. The formats for clock times are later than any that it can name.
+pub fn diff(old_text: [u8], new_text: [u8], newest: Format? = none) -> List<u8> fails BadPlan {
   claim terminates
   claim if succeeds { rebuilds(old_text, result, new_text) }
   claim if succeeds { result == compare(old_text, new_text, newest).encode() }
@@ -32,7 +32,7 @@ fn rebuilds(old_text: [u8], bytes: [u8], new_text: [u8]) -> Bool {
   rebuilt == new_text
 }
 
-fn compare(old_text: [u8], new_text: [u8], newest: Format = :third) -> Patch fails BadPlan {
+fn compare(old_text: [u8], new_text: [u8], newest: Format? = none) -> Patch fails BadPlan {
   // The patch has just the surprises that were found, so the claims of `find` are true of it.
   claim if succeeds {
     last Surprises.find returned found and result.surprises == found
@@ -41,7 +41,9 @@ fn compare(old_text: [u8], new_text: [u8], newest: Format = :third) -> Patch fai
   var catalog = Catalog.new()
   before = catalog.read_plan(old_text) catch line { fail BadPlan.old_plan(line) }
   after = catalog.read_plan(new_text) catch line { fail BadPlan.new_plan(line) }
-  if not newest.can_carry(catalog) { fail BadPlan.needs_third_format }
+  predictions = newest else :third
+  if not predictions.can_carry(catalog) { fail BadPlan.needs_third_format }
+  if newest is not none and catalog.mentions_clock_times { fail BadPlan.needs_clock_format }
 
   edits = Edits.between(catalog, before, after)
   texts = edits.texts(before) else panic("edits fit the plan that they came from")
@@ -59,7 +61,7 @@ fn compare(old_text: [u8], new_text: [u8], newest: Format = :third) -> Patch fai
     old_check: u32.wrap(old_hash),
     new_check: new_check(old_hash, new_text),
     edits,
-    surprises: Surprises.find(newest, catalog, before.tasks, draft, starts),
+    surprises: Surprises.find(predictions, catalog, before.tasks, draft, starts),
     lines: Order.find(catalog, draft.tasks, starts, order),
   }
 }
@@ -94,6 +96,7 @@ pub fn apply_and_inspect(old_text: [u8], bytes: [u8], inspect: fn(Catalog, Revis
   before = catalog.read_plan(old_text) catch _ { fail Refusal.wrong_plan }
   texts = changes.edits.texts(before) else fail Refusal.damaged
   draft = changes.edits.draft(edit catalog, before.tasks, texts) else fail Refusal.damaged
+  if catalog.mentions_clock_times and not changes.edits.has_clock_times { fail Refusal.damaged }
   starts = changes.surprises.starts(catalog, before.tasks, draft) else fail Refusal.damaged
   order = changes.lines.arrange(catalog, draft.tasks, starts) else fail Refusal.damaged
 

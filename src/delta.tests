@@ -104,7 +104,8 @@ test "a plan that hasn't changed needs nothing, however tangled its links" (sket
     :first
   }
 
-  expect changes.edits == Edits {} and changes.surprises == Surprises { format }
+  has_clock_times = sketch.text().contains("/")
+  expect changes.edits == Edits { has_clock_times } and changes.surprises == Surprises { format }
   expect changes.encode().size == 11
 }
 
@@ -202,6 +203,26 @@ test "a patch has the third format if either plan has a word about windows" {
   expect diff(old_text, new_text, format) fails :needs_third_format
   relabeled = Patch { ..changes, surprises: Surprises { ..changes.surprises, format } }
   expect apply(old_text, relabeled.encode()) fails :damaged
+}
+
+// The builds that know the first three formats can't read a clock time.
+test "a patch has a later format if either plan has a clock time" {
+  (plain, byte) = each((monday, 0xc8), (monday + "day 0 9 opens:ana\n", 0xca))
+  clocked = plain + "call 045/08:55 9\n"
+  (old_text, new_text) = each((plain, clocked), (clocked, plain), (clocked, clocked))
+  changes = compare(old_text, new_text)
+  expect changes.encode()[0] == byte
+  expect apply(old_text, changes.encode()) == new_text.bytes
+
+  // The earlier formats are neither made nor accepted.
+  expect diff(old_text, new_text, :third) fails :needs_clock_format
+  relabeled = Patch { ..changes, edits: Edits { ..changes.edits, has_clock_times: false } }
+  expect apply(old_text, relabeled.encode()) fails :damaged
+}
+
+test "a clock time in a comment or a name doesn't change the format" {
+  text = "045/08:55 0 1 after:045/08:55 # 045/08:55\n"
+  expect diff(text, text)[0] == 0xc5
 }
 
 // Checks that the patch works, and returns how many corrections it has.
@@ -487,6 +508,7 @@ table Phrase | text: Str {
   own_task   | "x 0 3 with:t0 crew:false\n"
   same_name  | "t1 0 999999999999999999 after:t2+999999999999999999\n"
   opening    | "w 0 4 opens:true every:5\n"
+  on_clock   | "z 45/08:55 1\n"
   unfinished | "y 7 1"
 }
 
@@ -497,6 +519,7 @@ type Tampering =
   | add(Cut)
   | reorder_queue(Few, Shift)
   | format(Format)
+  | clock_times(Bool)
   | habit(forecast.Habit)
   | correct(Few, Amount)
   | sort(lines.Sorting)
@@ -531,6 +554,7 @@ fn tamper(edit changes: Patch, tampering: Tampering) {
       surprises.queues.push(QueueChange { member, moves: list })
     }
     :format(format) => surprises.format = format
+    :clock_times(has_any) => edits.has_clock_times = has_any
     :habit(habit) => surprises.habit = habit
     :correct(task, size) => {
       amount: Int = match size {
@@ -552,6 +576,7 @@ fn spelled_out(old_text: Str, changes: Patch) -> List<u8>? {
   before = catalog.read_plan(old_text) catch _ { panic("a sketch is a valid plan") }
   texts = try changes.edits.texts(before)
   draft = try changes.edits.draft(edit catalog, before.tasks, texts)
+  if catalog.mentions_clock_times and not changes.edits.has_clock_times { return none }
   starts = try changes.surprises.starts(catalog, before.tasks, draft)
   order = try changes.lines.arrange(catalog, draft.tasks, starts)
   expect Set.of(order.map(task => draft.tasks[task].name)).size == order.size

@@ -118,13 +118,16 @@ fn run_diff(command: Diff) {
 
   old_text = read(command.old_plan.path(), command.out)
   new_text = read(command.new_plan.path(), command.out)
-  newest: Format = if command.first_format { :first } else { :third }
+  newest: Format? = if command.first_format { :first } else { none }
   patch = delta.diff(old_text, new_text, newest) catch e {
     (file, line) = match e {
       :old_plan(line) => (command.old_plan.text(), line)
       :new_plan(line) => (command.new_plan.text(), line)
       :needs_third_format => {
         fail Failure { trouble: :bad_input, message: "the first format can't carry windows" }
+      }
+      :needs_clock_format => {
+        fail Failure { trouble: :bad_input, message: "the first format can't carry clock times" }
       }
     }
 

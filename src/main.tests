@@ -56,14 +56,16 @@ test "--first-format makes a patch for the first builds, at the cost of correcti
   })
 }
 
-test "--first-format can't carry windows, and writes nothing" with scenarios {
+test "--first-format can't carry windows or clock times, and writes nothing" with scenarios {
+  (text, what) =
+    each(("call 470 20 during:comms\n", "windows"), ("call 0/07:50 20\n", "clock times"))
   with_tool(() => {
-    write_file("old", "call 470 20 during:comms\n")
+    write_file("old", text)
     write_file("new", "call 480 20\n")
     earlier_patch = read_file_bytes("patch")
     for line in ["old new", "new old", "old new -o patch", "old new -o out"] {
       expect run_command("diff {line} --first-format")
-        == failed(1, "the first format can't carry windows")
+        == failed(1, "the first format can't carry {what}")
     }
 
     expect read_file_bytes("patch") == earlier_patch and read_file("out") is none

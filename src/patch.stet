@@ -1,6 +1,7 @@
 // A patch's contents, and its bytes. Numbers are in the codes of codes.stet.
 //
-//     8 bits       the format, 0xc5, 0xc6 or 0xc7, which differ only in their predictions
+//     8 bits       the format, 0xc5, 0xc6 or 0xc7, which differ only in their predictions, or
+//                  0xc8, 0xc9 or 0xca, which are the same three for plans with clock times
 //     32 bits      the old plan's check
 //     32 bits      the new plan's check
 //     preamble     a bit, and a splice if it's 1
@@ -25,13 +26,24 @@ import ./roster { Edits, Rewording, Splice }
 import ./timing { Format, QueueChange, Surprises }
 import ./walk { Correction }
 
-table byte_of(format: Format) -> u8 {
-  :first  => 0xc5
-  :second => 0xc6
-  :third  => 0xc7
+table byte_of(format: Format, has_clock_times: Bool) -> u8 {
+  :first  | false => 0xc5
+  :second | false => 0xc6
+  :third  | false => 0xc7
+  :first  | true  => 0xc8
+  :second | true  => 0xc9
+  :third  | true  => 0xca
 }
 
-fn format_of(byte: u8) -> Format? { Format.all.first_where(format => byte_of(format) == byte) }
+fn format_of(byte: u8) -> (Format, Bool)? {
+  for format in Format.all {
+    for has_clock_times in [false, true] {
+      if byte_of(format, has_clock_times) == byte { return (format, has_clock_times) }
+    }
+  }
+
+  none
+}
 
 pub data Patch { old_check: u32, new_check: u32, edits: Edits, surprises: Surprises, lines: Order }
 
@@ -39,7 +51,7 @@ pub fn is_patch(input: [u8]) -> Bool { input.first() is some(byte) and format_of
 
 pub fn Patch.encode(self) -> List<u8> {
   var out = Writer.new()
-  out.field(byte_of(@surprises.format), 8)
+  out.field(byte_of(@surprises.format, @edits.has_clock_times), 8)
   out.field(@old_check, 32)
   out.field(@new_check, 32)
   write_edits(edit out, @edits)
@@ -54,11 +66,11 @@ pub fn decode(bytes: [u8]) -> Patch fails Malformed {
   claim terminates
 
   var input = Reader.new(bytes)
-  format = format_of(u8(input.field(8))) else fail Malformed {}
+  (format, has_clock_times) = format_of(u8(input.field(8))) else fail Malformed {}
   patch = Patch {
     old_check: u32(input.field(32)),
     new_check: u32(input.field(32)),
-    edits: read_edits(edit input),
+    edits: read_edits(edit input, has_clock_times),
     surprises: read_surprises(edit input, format),
     lines: read_order(edit input),
   }
@@ -87,8 +99,8 @@ fn write_edits(edit out: Writer, edits: Edits) {
 }
 
 // Here and below, every item takes at least a bit, so a false size soon runs out of input.
-fn read_edits(edit input: Reader) -> Edits {
-  var edits = Edits {}
+fn read_edits(edit input: Reader, has_clock_times: Bool) -> Edits {
+  var edits = Edits { has_clock_times }
   if input.field(1) == 1 { edits.preamble = read_splice(edit input) }
 
   var next: Size = 0

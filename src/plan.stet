@@ -61,6 +61,7 @@ pub type Catalog {
   names: Map<[u8], Name>,
   links: List<Link>,
   pub readonly mentions_windows: Bool = false,
+  pub readonly mentions_clock_times: Bool = false,
 }
 
 pub fn Catalog.new() -> Catalog { Catalog { names: Map(), links: [] } }
@@ -125,6 +126,7 @@ pub fn Catalog.read_task(edit self, take text: [u8], edit at: Size) -> Task fail
   at = start_begins
   (start, notation) = read_start(text, edit at) else fail Mistake.bad_start
   start_ends = at
+  if notation != :plain { @mentions_clock_times = true }
 
   at = text.skip(at, blanks)
   duration = read_length(text, edit at) else fail Mistake.bad_duration

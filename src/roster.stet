@@ -28,6 +28,7 @@ pub data Rewording { task: Size, splice: Splice }
 
 // A task is known here by its position in the old plan, and both lists of them are rising.
 pub data Edits {
+  has_clock_times: Bool = false,  // Whether either plan has one.
   preamble: Splice? = none,
   removed: List<Size> = [],
   reworded: List<Rewording> = [],
@@ -42,7 +43,7 @@ fn wording(task: Task) -> List<u8> {
 
 // Tasks are matched by name, so a task that's renamed is removed and added.
 pub fn Edits.between(catalog: Catalog, before: Plan, after: Plan) -> Edits {
-  var edits = Edits {}
+  var edits = Edits { has_clock_times: catalog.mentions_clock_times }
   if before.preamble != after.preamble {
     edits.preamble = Splice.between(before.preamble, after.preamble)
   }
