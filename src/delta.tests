@@ -478,6 +478,9 @@ test "a delay that moves hundreds of tasks takes at most 14 bytes" {
   delayed[0].not_before = 45
   expect schedule(delayed) == schedule(jobs).map(start => start + 45)
   expect diff(plan_text(jobs), plan_text(delayed)).size <= 14
+
+  clocked = [jobs, delayed].map(list => planner.in_clock_times(plan_text(list), list.map(_ => 3)))
+  expect diff(clocked[0], clocked[1]).size <= 14
 }
 
 fn listed_by_start(jobs: [Job]) -> Text {
@@ -494,6 +497,42 @@ test "in a plan that's listed by start, the lines that a delay shuffles cost not
 
   changes = patch.decode(diff(listed_by_start(jobs), listed_by_start(delayed)))
   expect changes.lines.moves == [] and changes.surprises.corrections.size == 1
+}
+
+// Lists the tasks by start, under a comment for each hour, and leaves out the last line's end.
+fn by_the_hour(jobs: [Job], starts: [Int]) -> Text {
+  var text = "", hour = -1
+  for at in List.filled_by(jobs.size, at => at).sorted_by(at => starts[at]) {
+    if starts[at] / 60 != hour { text.add("# A new hour\n") }
+    hour = starts[at] / 60
+    text.add(planner.line(jobs[at], starts[at]))
+  }
+
+  text.trim_end()
+}
+
+// In a plan that's listed by the hour, moves also hand comments and line ends to other tasks.
+test "moves take as many bytes with three-digit days as in plain numbers" (seed: u32, day: Day) {
+  var rng = random.new(seed), jobs = random_jobs(edit rng, 20)
+  if rng.chance(0.5) { planner.make_milestones(edit rng, edit jobs) }
+  if rng.chance(0.3) { planner.add_odd_windows(edit rng, edit jobs) }
+  was = planner.careless_starts(edit rng, jobs)
+  (moved, start) = planner.random_move(edit rng, jobs, was)
+  var now = planner.replan(:closes_gaps, jobs, was, moved, start)
+  for _ in 0..rng.below(4) { now[rng.below(now.size)] = rng.below(600) }
+  for _ in 0..rng.below(3) { planner.add_stray_link(edit rng, edit jobs[..20], was) }
+
+  base = 1440 * day.number.clamp(1, 900) + 1200
+  is_by_the_hour = each(false, true)
+  plain = [was, now].map(starts => {
+    shifted = starts.map(time => base + time)
+    if is_by_the_hour { by_the_hour(jobs, shifted) } else { planner.text_at(jobs, shifted) }
+  })
+
+  clocked = plain.map(text => planner.in_clock_times(text, List.filled(text.size, 3)))
+  (plain_bytes, bytes) = (diff(plain[0], plain[1]), diff(clocked[0], clocked[1]))
+  expect apply(clocked[0], bytes) == clocked[1].bytes
+  expect bytes.size == plain_bytes.size and bytes[0] == plain_bytes[0] + 3
 }
 
 // These make a patch wrong in ways that still decode, so that they reach the code that applies it.

@@ -6,7 +6,7 @@ const minutes_per_day = 24 * minutes_per_hour
 // From 000/00:00 to 999/23:59.
 pub type ClockTime = Int where 0 <= it < 1000 * minutes_per_day
 
-// A clock time's day is padded with zeros to the width.
+// A clock time's day is padded with zeros to the width. Patches know these by their positions.
 pub table Notation | day_width: Int {
   plain            | 0
   unpadded_day     | 1

@@ -1,7 +1,10 @@
 // All that a revision changes besides its starts and the order of its lines: which tasks there
 // are, and their durations, links, comments and notations.
 //
-// A task's *wording* is its text with 0 for its start, so it stays the same when the task moves.
+// A task's *wording* is its text with one digit for its start, so it stays the same when the task
+// moves. The digit is its notation's number, which is 0 for a plain one. A wording is thus as long
+// with a clock time as without, and an edit to it costs no more.
+import ./notation { Notation }
 import ./plan { Catalog, Plan, Task }
 
 // Keeps `front` bytes at the front of a text and `back` bytes at its back, with `middle` between.
@@ -37,7 +40,7 @@ pub data Edits {
 
 fn wording(task: Task) -> List<u8> {
   var out = List<u8>()
-  task.write(0, edit out)
+  Task { ..task, notation: :plain }.write(Int(task.notation), edit out)
   out
 }
 
@@ -138,7 +141,7 @@ pub fn Edits.draft(
 
     draft.origins.push(origin)
     if @reworded.get(rewordings)?.task == origin {
-      draft.tasks.push(try read_wording(edit catalog, texts.reworded[rewordings]))
+      draft.tasks.push(try @read_edited(edit catalog, texts.reworded[rewordings]))
       rewordings += 1
     } else {
       draft.tasks.push(task)
@@ -146,7 +149,7 @@ pub fn Edits.draft(
   }
 
   if removals < @removed.size or rewordings < @reworded.size { return none }
-  for text in texts.added { draft.tasks.push(try read_wording(edit catalog, text)) }
+  for text in texts.added { draft.tasks.push(try @read_edited(edit catalog, text)) }
   if has_repeated_name(catalog, draft.tasks) { return none }
   draft
 }
@@ -159,6 +162,15 @@ fn has_repeated_name(catalog: Catalog, tasks: [Task]) -> Bool {
   }
 
   false
+}
+
+// In the formats without clock times, a wording's start means nothing.
+fn Edits.read_edited(self, edit catalog: Catalog, take text: [u8]) -> Task? {
+  from text
+
+  var task = try read_wording(edit catalog, text)
+  if @has_clock_times { task.notation = try Notation.all.get(task.start) }
+  task
 }
 
 fn read_wording(edit catalog: Catalog, take text: [u8]) -> Task? {

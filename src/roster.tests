@@ -7,7 +7,7 @@ fn edits_to(revised: Str) -> Edits {
   Edits.between(catalog, before, after)
 }
 
-// The text of the draft, with 0 for every start.
+// The text of the draft, with its notation's number for every start.
 fn drafted(edits: Edits) -> Text? {
   var catalog = Catalog.new()
   before = catalog.read_plan(morning)
@@ -48,6 +48,13 @@ test "a rewording holds only what changed" {
     == Edits { reworded: [Rewording { task: 1, splice }] }
 }
 
+test "a change of notation takes one byte of text" {
+  edits = edits_to(morning.replace("wash 10", "wash 000/00:10") + "run 1/00:00 9\n")
+  expect edits.reworded
+    == [Rewording { task: 1, splice: Splice { front: 5, back: 14, middle: "3" } }]
+  expect drafted(edits) == "# day 1\nwake 0 10\nwash 3 5 after:wake\neat 0 20 after:wash\nrun 1 9\n"
+}
+
 test "the draft has the kept tasks in their old order, and then the added ones" {
   edits = edits_to("# day 2\nrun-1 0 9\neat 15 20 after:run-2\nrun-2 9 9\nwake 0 10\n")
   expect edits.removed == [1]
@@ -65,6 +72,8 @@ test "edits that don't fit the plan are refused" {
     Edits { removed: [1], reworded: [Rewording { task: 1, splice: replacing("a 0 1") }] },
     Edits { added: [replacing("")] },
     Edits { added: [replacing("no task")] },
+    Edits { has_clock_times: true, added: [replacing("a 4 1")] },
+    Edits { has_clock_times: true, added: [replacing("a -1 1")] },
     Edits { added: [replacing("a 0 1\nb 0 1\n")] },
     Edits { added: [replacing("wake 0 1\n")] },
     Edits { added: [replacing("a 0 1\n"), replacing("a 0 2\n")] },
