@@ -2,6 +2,7 @@
 import printf
 import ./delta { Refusal, Revision }
 import ./links { Crew }
+import ./notation { Notation }
 import ./plan { Catalog, Name }
 
 pub fn explain(old_text: [u8], bytes: [u8]) -> Text fails Refusal {
@@ -42,9 +43,11 @@ fn describe_surprises(catalog: Catalog, revision: Revision) -> Text {
   }
 
   for correction in surprises.corrections {
-    name = shown(catalog, revision.draft.tasks[correction.task].name)
+    task = revision.draft.tasks[correction.task]
     start = revision.starts[correction.task]
-    text.add("corrected {name} to {start}, predicted {start - correction.amount}\n")
+    notation: Notation = if task.notation.uses_clock(start) { :three_digit_day } else { :plain }
+    (actual, predicted) = (notation.text(start), notation.text(start - correction.amount))
+    text.add("corrected {shown(catalog, task.name)} to {actual}, predicted {predicted}\n")
   }
 
   count = revision.patch.lines.moves.sum(move => Int(move.count))

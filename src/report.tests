@@ -86,6 +86,58 @@ test "nor do tasks whose pass moves, that find no fit, or that didn't fit before
   ]
 }
 
+test "a correction is given in clock times, and what it pushes past midnight needs none" {
+  before = """
+    # Days 45 and 46
+    day 045/06:00 840 opens:ana every:1440
+    prebreathe 045/07:45 60 crew:ana
+    spacewalk 045/08:55 240 crew:ana after:prebreathe+10
+    debrief 045/12:55 400 crew:ana
+    recharge 045/19:35 250 after:debrief
+    self-test 045/23:45 20 after:recharge  # needs nobody
+    dinner 046/18:00 45 crew:ana
+
+    """
+  after = before
+    .replace("spacewalk 045/08:55", "spacewalk 045/09:35")
+    .replace("debrief 045/12:55", "debrief 046/06:00")
+    .replace("recharge 045/19:35", "recharge 046/12:40")
+    .replace("self-test 045/23:45", "self-test 046/16:50")
+  expect explained_lines(before, after) == [
+    "corrected spacewalk to 045/09:35, predicted 045/08:55",
+    "4 tasks moved, 1 correction, 13 bytes",
+  ]
+}
+
+test "a prediction past the last clock time stays a plain number" {
+  before = "wake 000/00:00 30\nwash 000/00:30 15 after:wake\n"
+    + "vent 999/20:00 60\nseal 999/21:00 30 after:vent\n"
+  after = "wake 000/23:45 30\nwash 001/00:15 15 after:wake\n"
+    + "vent 999/23:00 60\nseal 999/21:00 30 after:vent\n"
+  expect explained_lines(before, after) == [
+    "corrected wake to 000/23:45, predicted 000/00:00",
+    "corrected vent to 999/23:00, predicted 999/20:00",
+    "corrected seal to 999/21:00, predicted 1440000",
+    "3 tasks moved, 3 corrections, 18 bytes",
+  ]
+}
+
+// The new start's notation decides, whatever the old one's was.
+fn correction(was: Str, now: Str) -> Text {
+  lines = explained_lines("a {was} 1\n", "a {now} 1\n")
+  lines[lines.size - 2]
+}
+
+test correction {
+  "5/08:55", "45/09:35"  => "corrected a to 045/09:35, predicted 005/08:55"
+  "65335", "045/09:35"   => "corrected a to 045/09:35, predicted 045/08:55"
+  "045/08:55", "65375"   => "corrected a to 65375, predicted 65335"
+  "-1", "0/00:00"        => "corrected a to 000/00:00, predicted -1"
+  "1439999", "0/00:00"   => "corrected a to 000/00:00, predicted 999/23:59"
+  "000/00:00", "-1"      => "corrected a to -1, predicted 0"
+  "999/23:59", "1440000" => "corrected a to 1440000, predicted 1439999"
+}
+
 test "a name can't send codes to the terminal" {
   expect not explained("\u{1b}[2J 0 1\n", "").contains("\u{1b}")
 }
