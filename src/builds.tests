@@ -152,6 +152,40 @@ test "this build makes and applies the third format's first patches" {
   expect delta.diff(recording.old_text, recording.new_text) == bytes
 }
 
+const clock_recordings: List<Recording> = [
+  // A task is pushed on the day after its leader's.
+  Recording {
+    old_text: "a 045/23:50 10\nb 046/00:00 5 after:a\n",
+    new_text: "a 046/00:10 10\nb 046/00:20 5 after:a\n",
+    hex: "c84bd1f131acb10c0d7d4e8c",
+  },
+  // Every notation, a day that gains a digit, and a start that leaves the clock.
+  Recording {
+    old_text: "a 0 1\nb 0/00:01 1\nc 9/23:59 1\nd 999/23:59 1\n",
+    new_text: "a 000/00:00 1\nb 1 1\nc 10/00:00 1\nd 1440000 1\ne 05/00:00 1\nf 5/00:00 1\n",
+    hex: "c811a908b10ad0a1ee5ace8cece8c1b24ca406440621577662031c83371f840f",
+  },
+  // A task doesn't wait for its marker.
+  Recording {
+    old_text: "air 0/00:00 10\neva 0/00:10 60 crew:ana after:air\ncall 0/00:10 0 crew:ana with:eva\n",
+    new_text: "air 0/00:07 10\neva 0/00:17 60 crew:ana after:air\ncall 0/00:17 0 crew:ana with:eva\n",
+    hex: "c9a89700823bac709e7d4bb0",
+  },
+  // A task waits for morning.
+  Recording {
+    old_text: "day 045/06:00 840 opens:ana every:1440\na 045/18:00 60 crew:ana\nb 045/19:00 60 crew:ana\n",
+    new_text: "day 045/06:00 840 opens:ana every:1440\na 045/18:30 60 crew:ana\nb 046/06:00 60 crew:ana\n",
+    hex: "ca2a8a586a30c24e537d23f3",
+  },
+]
+
+test "this build makes and applies the first patches for clock times" {
+  recording = clock_recordings[each(0..clock_recordings.size)]
+  bytes = codec.from_hex(recording.hex) else panic("a recording is in hex")
+  expect delta.apply(recording.old_text, bytes) == recording.new_text.bytes
+  expect delta.diff(recording.old_text, recording.new_text) == bytes
+}
+
 // The digests below depend on every draw from here on, so no other test shares these helpers.
 data Row { id: Int, start: Int, rest: Text }
 

@@ -75,6 +75,17 @@ def with_rival_windows(delay):
     return [(delay, f"first {delay} 10\n"), (0, "both 0 10 opens:a opens:b\n")] + rows + turns
 
 
+def on_the_clock(delay):
+    """Chains of tasks that all follow the first, and run from day 45 to as late as day 990."""
+    starts = [65335 + delay + n % 1000 * 1361 for n in range(COUNT)]
+    rows = []
+    for n, start in enumerate(starts):
+        clock = f"{start // 1440:03}/{start // 60 % 24:02}:{start % 60:02}"
+        link = f"after:t{n - 1}" if n % 1000 else "with:t0"
+        rows.append((start, f"t{n} {clock} 1361 {link}\n"))
+    return rows
+
+
 def timed(*arguments):
     began = time.monotonic()
     subprocess.run([os.environ["PROGRAM"], *arguments], check=True, timeout=60)
@@ -107,6 +118,7 @@ send("one stray link", with_stray_link(planned), with_stray_link(delayed), 20)
 send("one added, one removed", planned, schedule(tasks[:30] + [repair] + tasks[31:]), 80)
 send("one delay, listed by start", sorted(planned), sorted(delayed), 16)
 send("one delay", planned, delayed, 16)
+send("one delay, in clock times", on_the_clock(0), on_the_clock(500), 16)
 send("one delay, with nights and passes", with_windows(0), with_windows(50_000), 16)
 send("one delay, past short passes", with_short_passes(0), with_short_passes(1), 16)
 send("one delay, with windows that never agree", with_rival_windows(0), with_rival_windows(1), 16)
