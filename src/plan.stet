@@ -25,15 +25,22 @@ pub data Link { kind: LinkKind, target: Name, lag: Length }
 pub data Task {
   name: Name,
   start: Time,
-  notation: Notation,
   duration: Length,
   first_link: Size,  // Its links are this range of the Catalog's.
   end_link: Size,
-  head: [u8],  // The text before the start.
-  tail: [u8],  // The text after it, with any comment lines and blank lines that follow.
-}
+  text: [u8],      // Its line, with any comment lines and blank lines that follow.
+  start_at: Size,  // Where its start is in the text.
+  start_size: u8,  // This shares a word with the notation, since larger tasks slow every pass.
+  notation: Notation,
+} where start_at + start_size <= text.size
 
-pub spec fn Task.text_at(self, start: Time) -> [u8] { @head + signed_decimal(start) + @tail }
+// The text before the start.
+pub fn Task.head(self) -> [u8] { @text[..@start_at] }
+
+// The text after it.
+pub fn Task.tail(self) -> [u8] { @text[@start_at + @start_size..] }
+
+pub spec fn Task.text_at(self, start: Time) -> [u8] { @head() + signed_decimal(start) + @tail() }
 
 spec fn text_of(tasks: [Task]) -> [u8] { tasks.flat_map(task => task.text_at(task.start)) }
 
@@ -152,12 +159,13 @@ pub fn Catalog.read_task(edit self, take text: [u8], edit at: Size) -> Task fail
   Task {
     name,
     start,
-    notation,
     duration,
     first_link,
     end_link: @links.size,
-    head: text[line..start_begins],
-    tail: text[start_ends..at],
+    text: text[line..at],
+    start_at: start_begins - line,
+    start_size: u8(start_ends - start_begins),
+    notation,
   }
 }
 
@@ -209,7 +217,7 @@ fn Catalog.read_name(edit self, text: [u8], edit at: Size) -> Name fails Mistake
   @names.get_or_insert(spelling, @names.size)
 }
 
-fn read_start(text: [u8], edit at: Size) -> (Time, Notation)? {
+inline fn read_start(text: [u8], edit at: Size) -> (Time, Notation)? {
   first = at
   is_negative = skip_prefix(text, edit at, "-")
   if read_length(text, edit at) is some(distance) {
@@ -268,7 +276,7 @@ fn next_task_line(text: [u8], line: Size) -> Size {
 pub fn Task.write(self, start: Time, edit out: List<u8>) {
   claim out == old out + @text_at(start)
 
-  out.extend(@head)
+  out.extend(@head())
   @notation.write(start, edit out)
-  out.extend(@tail)
+  out.extend(@tail())
 }

@@ -62,7 +62,7 @@ pub fn Edits.between(catalog: Catalog, before: Plan, after: Plan) -> Edits {
     is_kept[position] = true
     now = after.tasks[position]
     keeps_notation = was.notation.agrees_with(now.notation, now.start)
-    if was.head != now.head or was.tail != now.tail or not keeps_notation {
+    if was.head() != now.head() or was.tail() != now.tail() or not keeps_notation {
       edits.reworded.push(Rewording { task, splice: Splice.between(wording(was), wording(now)) })
     }
   }
