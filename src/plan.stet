@@ -40,7 +40,9 @@ pub fn Task.head(self) -> [u8] { @text[..@start_at] }
 // The text after it.
 pub fn Task.tail(self) -> [u8] { @text[@start_at + @start_size..] }
 
-pub spec fn Task.text_at(self, start: Time) -> [u8] { @head() + signed_decimal(start) + @tail() }
+pub spec fn Task.text_at(self, start: Time) -> [u8] {
+  @head() + @notation.spelling(start) + @tail()
+}
 
 spec fn text_of(tasks: [Task]) -> [u8] { tasks.flat_map(task => task.text_at(task.start)) }
 
@@ -218,6 +220,10 @@ fn Catalog.read_name(edit self, text: [u8], edit at: Size) -> Name fails Mistake
 }
 
 inline fn read_start(text: [u8], edit at: Size) -> (Time, Notation)? {
+  claim if result is some((start, notation)) {
+    old at < at <= text.size and text[old at..at] == notation.spelling(start)
+  }
+
   first = at
   is_negative = skip_prefix(text, edit at, "-")
   if read_length(text, edit at) is some(distance) {
