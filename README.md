@@ -19,10 +19,11 @@ over the old plan, and refuses the patch if that plan changes meanwhile. The sec
 for standard input. The exit code is 1 for a mistake in a plan or a refused patch, 2 for a wrong
 command or an unreadable file, and 3 if the output couldn't be written.
 
-There are three formats of patch, and a build refuses any that's later than its own. The second does
+There are six formats of patch, and a build refuses any that's later than its own. The second does
 better with circular links and with milestones, which are tasks that take no time, and `diff` only
 uses it when it saves corrections. The third is used whenever either plan has a word about windows.
-For a station that only has the first, pass `--first-format`, which exits with 1 for such a plan.
+The last three are the first three again, for when either plan has a clock time. For a station that
+only has the first, pass `--first-format`, which exits with 1 for windows or clock times.
 
 ## Plans
 A plan has a task on each line, in any order: a name, a start, a duration and any links.
@@ -38,6 +39,18 @@ A plan has a task on each line, in any order: a name, a start, a duration and an
 Times are whole numbers in any one unit, with up to 18 digits and no leading zeros. Only a start can
 be negative. A name has no spaces, `#`, `+` or commas, and no two tasks have the same one. Links may
 be broken or circular, or name a task that isn't there.
+
+### Clock times
+Any start may be `DAY/HH:MM`, which means DAY × 1440 + HH × 60 + MM, so this one is 65335:
+
+    spacewalk 045/08:55 240 crew:ana after:prebreathe+10
+
+The day has one to three digits, the hour is 00 to 23, and the minute is 00 to 59. A plan may mix
+clock times with plain numbers. Durations, lags and periods stay plain numbers, which are then
+minutes. With three digits for every day, moving tasks costs just what it does in plain numbers.
+`explain` gives a correction in clock times if the task's new start is one:
+
+    corrected spacewalk to 045/09:35, predicted 045/08:55
 
 ### Windows
 A window is when a crew member works, or when something such as a ground station can be used.
@@ -76,6 +89,7 @@ format is at the top of src/patch.stet.
 |-|-:|-:|-:|-:|
 | One delay, 1,000 tasks | 961 | 14 bytes | 3 ms | 3 ms |
 | One delay, 1,000,000 tasks (70 MB) | 999,961 | 14 bytes | 1.8 s | 0.6 s |
+| One delay in clock times, in simpler chains | 1,000,000 | 13 bytes | 1.0 s | 0.3 s |
 | One task added and one removed | 999,944 | 63 bytes | 1.9 s | 0.8 s |
 | One delay in a circle of all the tasks | 1,000,000 | 15 bytes | 1.7 s | 0.4 s |
 | One delay, with a stray link to a late task | 999,961 | 16 bytes | 3.0 s | 1.1 s |
@@ -92,6 +106,8 @@ openings are indexed, but each search looks at all of a window's recurring ones.
   windows included.
 - Reading a plan loses nothing: its opening comments and its tasks, written with their own starts,
   are the same bytes again.
+- A word is read as a clock time just if it is one, and as the number that it means. That a plan
+  may have one for any start, and nowhere else, is only tested.
 - The walk visits each task once, and after all its leaders, apart from any in a circle with it.
 - If both ends have the same tasks, the receiver arrives at exactly the starts that the sender
   meant, whatever the links and windows, and lists the lines in the sender's order. That they have
@@ -127,7 +143,7 @@ Apart from the one on decoding, these don't rule out a crash, and none of them l
 - Any pair of valid plans gets a patch, including ones with broken, circular and dangling links, odd
   windows, or odd names and spacing. An unchanged plan costs no correction.
 - This build applies each format's first patches, and makes the same ones, for some recorded
-  revisions and a thousand drawn ones (src/builds.tests).
+  revisions and, in the first three formats, a thousand drawn ones (src/builds.tests).
 - Against separate, plain planners: moving one task costs one correction, with broken links and any
   of the three habits, and at most one more for each simple circle that it disturbs. With planners
   who push and pull and break no link, what's moved by added, removed, resized, relinked or
@@ -136,6 +152,10 @@ Apart from the one on decoding, these don't rule out a crash, and none of them l
 - With stray links, moving one task costs at most one more correction for each task that starts
   before its leader. Milestones add none to a delay, if they mark a task's start or their links give
   their order.
+- One delay costs one correction in clock times too, across midnight and among plain numbers. With
+  three-digit days, a revision that only moves tasks takes as many bytes as in plain numbers, even
+  if comments end up under other tasks.
+- What `explain` prints.
 - Damaged patches and wrong plans never give a wrong result or a crash. That includes drawn patches
   that decode and carry the old plan's check.
 - A patch that copies a long task again and again is refused at the first copy that isn't a task or
