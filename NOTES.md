@@ -46,7 +46,8 @@
 - Any task may have one, even an opening, and a plan may mix them with plain numbers. Durations,
   lags and periods are plain numbers. Links, windows and predictions go by what a start means.
 - A task that moves is expected to keep its way of writing its start: as a plain number, or as a
-  clock time whose day is padded as it was. Any other way is an edit, of about 4 bytes.
+  clock time whose day is padded as it was, until it leaves days 0 to 999 and is a plain number. Any
+  other way is an edit, of about 4 bytes.
 - If a corrected task's new start is a clock time, `explain` gives both of its times as clock times,
   with three digits for the day. A prediction before `000/00:00` or after `999/23:59` is a plain
   number.

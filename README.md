@@ -106,8 +106,8 @@ openings are indexed, but each search looks at all of a window's recurring ones.
   windows included.
 - Reading a plan loses nothing: its opening comments and its tasks, written with their own starts,
   are the same bytes again.
-- A word is read as a clock time just if it is one, and as the number that it means. That a plan
-  may have one for any start, and nowhere else, is only tested.
+- The reader of clock times accepts every one, as the number that it means, and nothing else. That a
+  plan may have one for any start, and nowhere else, is only tested.
 - The walk visits each task once, and after all its leaders, apart from any in a circle with it.
 - If both ends have the same tasks, the receiver arrives at exactly the starts that the sender
   meant, whatever the links and windows, and lists the lines in the sender's order. That they have
