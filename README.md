@@ -108,36 +108,45 @@ openings are indexed, but each search looks at all of a window's recurring ones.
   are the same bytes again.
 - The reader of clock times accepts every one, as the number that it means, and nothing else. That a
   plan may have one for any start, and nowhere else, is only tested.
-- The walk visits each task once, and after all its leaders, apart from any in a circle with it.
-- If both ends have the same tasks, the receiver arrives at exactly the starts that the sender
-  meant, whatever the links and windows, and lists the lines in the sender's order. That they have
-  the same tasks after the edits, that an opening has no links, and that the sender takes the right
-  starts and order from the new plan, is checked on every run.
-- Outside a circle, a task that lands where the new starts of its leaders and openings predict has
-  no correction in the patch. Whichever of the three habits the planners have, there are no more
-  corrections than tasks that miss its prediction or are in a circle. Working out each task's
-  leaders, windows, overlaps and old slack from the plans is only tested, and so is packing the
-  patch into bits. One stray link can put most of a plan in a circle, and what a revision costs
-  there is only tested too.
-- A prediction is never before the earliest start that the task's links allow. For a task with no
-  windows, if that didn't move, the task is predicted to stay, and if it did, the task moves no
-  further and never the other way. Here a link that was broken allows its old overlap, and one
-  that's cut goes by its leader's old start, so a prediction can break those.
-- A task is predicted inside its windows, unless the search finds no fit. The search only gives up
-  if a window has no start left, after 100 jumps, or far past the last time that a plan can hold
-  (see NOTES.md), and it never passes over a start that fits. A task that still fits where it was is
-  predicted to stay, if the first fit that its links allow hasn't moved. Finding a task's windows
-  and their openings in the plan, and leaving out those of a task that didn't fit before, is only
-  tested.
+- The walk visits each task once, after all the tasks that it follows, apart from any in a circle
+  with it.
+- If both ends have the same tasks, the receiver arrives at exactly the starts and the order of
+  lines that the sender meant, whatever the links and windows.
+- Outside a circle, a task that lands where it's predicted has no correction. The prediction goes by
+  the new starts of the tasks that it follows and of its windows' openings.
+- One habit predicts the whole plan: pushing and pulling, never pulling, or keeping slack. Whichever
+  the planners have, there are no more corrections than tasks that depart from it or are in a
+  circle.
+- A prediction is never before the earliest start that the task's links allow. A link that was
+  broken still allows its old overlap, and one that's cut in a circle goes by the old start of the
+  task that it follows.
+- A task with no windows is predicted to stay if that earliest start didn't move. If it did, the
+  task is predicted to move no further, and never the other way.
+- A task is predicted inside its windows, unless it was outside them in the old plan or the search
+  finds no fit. The search never passes over a start that fits. It only gives up if a window has no
+  start left, after 100 jumps, or far past the last time that a plan can hold (see NOTES.md).
+- A task that still fits where it was is predicted to stay, if the first fit that its links allow
+  hasn't moved.
 - No bytes can crash the decoding of a patch.
 - `apply` only writes a plan if both it and the old one match the patch's checks, and `diff` only
   writes a patch that it has tried.
 
-Apart from the one on decoding, these don't rule out a crash, and none of them limits memory.
+**Where the proofs stop**
+- The rules on the walk and its predictions take as given which tasks each one follows, and its
+  windows, overlaps and old slack. Working those out from the plans is only tested. That includes
+  the order of a crew member's tasks, and which tasks were outside their windows.
+- Circles are more common than they look, and what a revision costs in one is only tested. One stray
+  link can put most of a plan in a circle. A crew member's order counts as links too, so two
+  milestones at the start of a task can make a circle where the written links have none.
+- The proofs count corrections, and not bytes. Packing a patch into bits, and its size, are only
+  tested.
+- Apart from the rule on decoding, none rules out a crash, and none limits memory.
 
 **Checked on every run**
 - `diff` applies its own patch, and panics unless the result is exactly the new plan. So the whole
-  round trip, from text to bits and back, isn't proved.
+  round trip, from text to bits and back, isn't proved. This is the check that both ends have the
+  same tasks after the edits, and that the sender took the right starts and order from the new plan.
+- No opening has a link. The proofs about the walk rely on that.
 
 **Only tested**
 - Any pair of valid plans gets a patch, including ones with broken, circular and dangling links, odd
