@@ -55,3 +55,13 @@ for command in diff apply; do
 done
 
 cmp kept new
+
+# The old plan is opened, and a newer one is saved before the late patch arrives.
+echo 'wake 0 10' > plan
+echo 'wake 7 10' | "$PROGRAM" diff plan - -o late
+echo 'wake 9 10' | "$PROGRAM" diff plan - -o newer
+code=0
+{ "$PROGRAM" apply plan newer -o plan; "$PROGRAM" apply /dev/stdin late -o plan 2> err; } < plan \
+  || code=$?
+test "$(cat plan)" = 'wake 9 10' || { echo "a late patch replaced the newer plan"; exit 1; }
+test "$code" = 1
