@@ -18,7 +18,8 @@
 4. Circular links never cause a hang. No windows, however odd, cause one either, or keep the station
    from getting exactly the new plan.
 5. A damaged patch, or one made for another plan, never gives the station a wrong plan, or costs it
-   the one it has. That holds too when a patch arrives late, or two are applied at once.
+   the one it has. That holds too when a patch arrives late, or two are applied at once, even if the
+   old plan comes from a pipe or a descriptor.
 6. A patch works between any two builds that know its format byte, and a build reads every earlier
    format. The predictions are a part of the format.
 7. A task is never predicted outside its windows, unless it was outside them before or the search
@@ -108,3 +109,7 @@
 - A patch only fits the very bytes that it was made from, so the station mustn't reformat its plan.
 - `diff` won't print a patch to a terminal, and `-o` can't name an input, even the file on standard
   input, apart from `apply`'s old plan.
+- A link to a descriptor counts as one. A link to such a link only does if it leads to a pipe or to
+  a file that has lost its name, and otherwise counts as that file's name.
+- An `-o` that's itself a descriptor, such as `/dev/stdout`, names no ordinary file, and is written
+  without a look at what it holds.

@@ -19,6 +19,11 @@ over the old plan, and refuses the patch if that plan changes meanwhile. The sec
 for standard input. The exit code is 1 for a mistake in a plan or a refused patch, 2 for a wrong
 command or an unreadable file, and 3 if the output couldn't be written.
 
+If the old plan comes from a pipe or an open descriptor, such as `/dev/stdin`, and `-o` names an
+existing ordinary file, `apply` only saves if that file holds exactly the old plan, or already the
+new one. Otherwise it refuses the patch, exits with 1 and leaves the file alone. Applying from a
+named copy has no such guard: `apply copy patch -o plan` replaces whatever `plan` holds.
+
 There are six formats of patch, and a build refuses any that's later than its own. The second does
 better with circular links and with milestones, which are tasks that take no time, and `diff` only
 uses it when it saves corrections. The third is used whenever either plan has a word about windows.
@@ -173,4 +178,6 @@ openings are indexed, but each search looks at all of a window's recurring ones.
 - A crash or a power cut while saving leaves the old plan or the new one.
 - Two runs that save over one plan end as if they had taken turns. Another program's change in the
   instant before a save can still be lost.
+- A late patch is refused, whether the old plan is named as the file to save, or comes from a pipe
+  or a descriptor.
 - The sizes of patches, on plans of 200,000 tasks.

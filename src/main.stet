@@ -1,6 +1,7 @@
 // The command line. This is the only module that touches files.
 import cli
 import file_changes { Snapshot }
+import file_details
 import io
 import system
 import ./delta { Refusal }
@@ -8,7 +9,7 @@ import ./report
 import ./timing { Format }
 
 // The only way that a file changes is that it's replaced whole.
-claim never uses files except [files.read, write, revise]
+claim never uses files except [files.read, write, revise, bring_up_to_date]
 
 // Sends a revised timeline as the few edits that caused it.
 type Command =
@@ -97,6 +98,24 @@ fn revise(plan: cli.File, take old_text: List<u8>, new_text: [u8]) -> Bool {
   true
 }
 
+// Saves the new plan, unless the file holds anything but that or the old one. It takes turns too.
+fn bring_up_to_date(plan: cli.File, old_text: [u8], new_text: [u8]) -> Bool {
+  claim never uses files except [io.update]
+
+  io.update(plan.path(), held => {
+    if held is some(text) and text != old_text and text != new_text {
+      fail io.error(plan.path(), :changed)
+    }
+
+    copy new_text
+  }) catch e {
+    if e.reason is :changed { return false }
+    fail Failure { trouble: :output_lost, message: "{e}" }
+  }
+
+  true
+}
+
 // Whether both paths lead to one name of a regular file. The files themselves can't be compared,
 // since another run may be replacing them.
 fn is_same_plan(first: cli.File, second: cli.File) -> Bool {
@@ -107,6 +126,36 @@ fn is_same_plan(first: cli.File, second: cli.File) -> Bool {
 }
 
 fn is_file(file: cli.File) -> Bool { io.stat(file.path())?.kind == :file }
+
+fn is_pipe(file: cli.File) -> Bool {
+  stat = io.stat(file.path()) catch e { fail cannot_start("{e}") }
+  stat?.kind is some(:pipe | :socket)
+}
+
+// Whether this is the name of a regular file, or is free to become one.
+fn is_ordinary(file: cli.File) -> Bool {
+  stat = io.stat(file.path()) catch _ { return true }  // Saving there will say what's wrong.
+  stat?.kind is none | some(:file) and not is_descriptor(file)
+}
+
+// Whether this is an open descriptor, such as /dev/fd/3, or a link to one, such as /dev/stdin.
+fn is_descriptor(file: cli.File) -> Bool {
+  {
+    if io.stat_no_follow(file.path())?.kind != :link or not io.exists(file.path()) { return false }
+
+    // The limits only let the first link be read. A longer chain shows if its file has no name.
+    _ = io.real_path(file.path())
+    match file_details.link_target(file.path()).split('/').list() {
+      [.., "dev", "stdin" | "stdout" | "stderr"] => true
+      [.., "dev", "fd", _] | [.., "proc", _, "fd", _] => true
+      else => false
+    }
+  } catch e {
+    // A descriptor is itself a link, which the limits let a program follow but not read.
+    if e.reason is :denied | :missing { return true }
+    fail cannot_start("{e}")
+  }
+}
 
 fn run_diff(command: Diff) {
   // What's sent is the patch that `diff` has tried.
@@ -147,14 +196,25 @@ fn run_apply(command: Apply) {
     last delta.apply(old_text: was) returned checked and bytes == checked
   }
 
+  claim before bring_up_to_date(_, was, bytes) {
+    last delta.apply(old_text: was) returned checked and bytes == checked
+  }
+
   // The patch may be slow to arrive, and the plan may move on meanwhile.
   patch = read(command.patch.path(), command.out)
+  is_piped = is_pipe(command.old_plan)  // A named pipe may be gone once it has been read.
   old_text = read(command.old_plan.path())
   new_text = delta.apply(old_text, patch) catch e { fail refused(command.patch, e) }
-  if command.out is some(out) and is_same_plan(command.old_plan, out) {
+  out = command.out else return write(none, new_text)
+
+  // A pipe or a descriptor doesn't say which file its plan came from, so it may be this one.
+  is_same = is_same_plan(command.old_plan, out)  // Ask first, as the file may lose its name.
+  if (is_piped or is_descriptor(command.old_plan)) and is_ordinary(out) {
+    if not bring_up_to_date(out, old_text, new_text) { fail refused(command.patch, :wrong_plan) }
+  } else if is_same {
     if not revise(out, old_text, new_text) { fail refused(command.patch, :wrong_plan) }
   } else {
-    write(command.out, new_text)
+    write(out, new_text)
   }
 }
 
