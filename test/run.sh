@@ -65,3 +65,10 @@ code=0
   || code=$?
 test "$(cat plan)" = 'wake 9 10' || { echo "a late patch replaced the newer plan"; exit 1; }
 test "$code" = 1
+
+# An export that fails makes no patch.
+code=0
+false | "$PROGRAM" diff plan - -o wipe 2> err || code=$?
+test ! -e wipe || { echo "a failed export made a patch"; exit 1; }
+test "$code" = 2
+grep -q empty err
