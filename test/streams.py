@@ -46,7 +46,7 @@ def put(name, text):
 
 
 def held(name):
-    return pathlib.Path(name).read_text() if os.path.exists(name) else None
+    return pathlib.Path(name).read_text("latin-1") if os.path.exists(name) else None
 
 
 def run(way, command, source):
@@ -55,7 +55,7 @@ def run(way, command, source):
     before, after = way.split("COMMAND ")
     operand, _, redirection = after.partition(" ")
     line = f'{before}"$PROGRAM" {command.replace("@", operand)} {redirection}'
-    return subprocess.run(["bash", "-c", line], capture_output=True, text=True, timeout=60)
+    return subprocess.run(["bash", "-c", line], capture_output=True, encoding="latin-1", timeout=60)
 
 
 def check(case, got, wanted):
@@ -116,9 +116,30 @@ def of_rival_patches_at_once_just_one_is_saved():
         check(f"rivals for {plan!r}, saved", held("plan") in rivals, True)
 
 
+def an_empty_plan_is_only_sent_from_a_file():
+    streams = PIPES + ["cat source | COMMAND -", "COMMAND - < source"]
+    files = NAMES + DESCRIPTORS
+    for way, new, patch in itertools.product(streams + files, ["", "\n", NEW], [None, "earlier"]):
+        put("patch", patch)
+        result = run(way, "diff old @ -o patch", new)
+        case = f"diff by `{way}` to {new!r}"
+        if way in streams and new == "":
+            says_so = "the new plan is empty" in result.stderr
+            check(case, (result.returncode, says_so, held("patch")), (2, True, patch))
+        else:
+            rebuilt = run(NAMES[0], "apply @ patch", OLD).stdout
+            check(case, (result.returncode, rebuilt), (0, new))
+
+    # Reading the old plan uses up the pipe.
+    for new in ["-", "/dev/stdin"]:
+        result = run(PIPES[0], f"diff @ {new}", OLD)
+        check(f"diff /dev/stdin {new}", (result.returncode, result.stdout), (2, ""))
+
+
 make_patch("late", NEW)
 only_the_old_plan_or_the_new_one_is_saved_over()
 an_output_that_names_no_ordinary_file_is_written()
 of_rival_patches_at_once_just_one_is_saved()
+an_empty_plan_is_only_sent_from_a_file()
 if failures:
     sys.exit("\n".join(failures[:10] + [f"{len(failures)} cases failed"]))
