@@ -111,5 +111,6 @@
   input, apart from `apply`'s old plan.
 - A link to a descriptor counts as one. A link to such a link only does if it leads to a pipe or to
   a file that has lost its name, and otherwise counts as that file's name.
+- An empty new plan that's given as a descriptor of a file, and not of a pipe, is still a plan.
 - An `-o` that's itself a descriptor, such as `/dev/stdout`, names no ordinary file, and is written
   without a look at what it holds.

@@ -24,6 +24,10 @@ existing ordinary file, `apply` only saves if that file holds exactly the old pl
 new one. Otherwise it refuses the patch, exits with 1 and leaves the file alone. Applying from a
 named copy has no such guard: `apply copy patch -o plan` replaces whatever `plan` holds.
 
+If the new plan is `-` or any pipe, and has no bytes, `diff` says that it's empty, writes nothing
+and exits with 2, since the export has probably failed. A named empty file is still a plan. An
+export that stops halfway may pass unnoticed, and its patch then removes the tasks that it left out.
+
 There are six formats of patch, and a build refuses any that's later than its own. The second does
 better with circular links and with milestones, which are tasks that take no time, and `diff` only
 uses it when it saves corrections. The third is used whenever either plan has a word about windows.

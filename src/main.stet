@@ -127,6 +127,7 @@ fn is_same_plan(first: cli.File, second: cli.File) -> Bool {
 
 fn is_file(file: cli.File) -> Bool { io.stat(file.path())?.kind == :file }
 
+// Ask before reading, since a named pipe may be gone afterwards.
 fn is_pipe(file: cli.File) -> Bool {
   stat = io.stat(file.path()) catch e { fail cannot_start("{e}") }
   stat?.kind is some(:pipe | :socket)
@@ -166,7 +167,14 @@ fn run_diff(command: Diff) {
   }
 
   old_text = read(command.old_plan.path(), command.out)
+  is_streamed = if command.new_plan.file() is some(file) { is_pipe(file) } else { true }
   new_text = read(command.new_plan.path(), command.out)
+
+  // An export that failed looks just like one of a plan with no tasks.
+  if is_streamed and new_text.is_empty() {
+    fail cannot_start("{command.new_plan.text()}: the new plan is empty")
+  }
+
   newest: Format? = if command.first_format { :first } else { none }
   patch = delta.diff(old_text, new_text, newest) catch e {
     (file, line) = match e {
@@ -202,7 +210,7 @@ fn run_apply(command: Apply) {
 
   // The patch may be slow to arrive, and the plan may move on meanwhile.
   patch = read(command.patch.path(), command.out)
-  is_piped = is_pipe(command.old_plan)  // A named pipe may be gone once it has been read.
+  is_piped = is_pipe(command.old_plan)
   old_text = read(command.old_plan.path())
   new_text = delta.apply(old_text, patch) catch e { fail refused(command.patch, e) }
   out = command.out else return write(none, new_text)

@@ -118,6 +118,17 @@ test "the second input can be standard input" with scenarios {
   })
 }
 
+test "an empty new plan is refused on standard input, but not in a file" with scenarios {
+  with_tool(() => {
+    expect run_command("diff old - -o out", input: "") == failed(2, "-: the new plan is empty")
+    expect read_file("out") is none
+
+    write_file("new", "")
+    expect run_command("diff old new -o out") == CommandResult {}
+    expect run_command("apply old out") == CommandResult {}
+  })
+}
+
 test "bad input exits with 1, and saves nothing" with scenarios {
   with_tool(() => {
     mistake = "typo:2: {bad_start}"
