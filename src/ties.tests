@@ -1,0 +1,47 @@
+// What a delay costs where a crew member has tasks that start together.
+import ./delta
+import ./planner
+import ./report
+
+// Moves the first `count` lines' starts.
+fn shifted(lines: [Text], count: Int, amount: Int) -> Text {
+  var text = ""
+  for at, line in lines {
+    var words = line.split(' ').map(word => copy word)
+    start = words[1].to_int() else panic("a start is a number")
+    words[1] = "{start + if at < count { amount } else { 0 }}"
+    text.add(words.join(" ") + "\n")
+  }
+
+  text
+}
+
+fn explained(old_text: Str, new_text: Str) -> Text {
+  report.explain(old_text, delta.diff(old_text, new_text))
+}
+
+// Delays the first `count` lines or pulls them back, in either notation, with or without hours.
+fn expect_only_the_first_is_corrected(lines: [Text], count: Int, delay: Int) {
+  hours = each("", "shift 0 900 opens:ana opens:bo every:1440\n")
+  width = each(0, 3)
+  (was, now) = each((0, delay), (delay, 0))
+  texts = [was, now].map(amount => {
+    planner.in_clock_times(shifted(lines, count, amount) + hours, [width; 9])
+  })
+
+  times = [was, now].map(time => if width == 0 { "{time}" } else { planner.clock_time(time, 3) })
+  expect explained(texts[0], texts[1])
+    == "corrected {lines[0].cut(' ').0} to {times[1]}, predicted {times[0]}\n"
+      + "{count} tasks moved, 1 correction, 12 bytes\n"
+}
+
+test "a milestone that follows a start marker moves with it" {
+  lines: List<Text> = [
+    "prep 0 30 crew:ana",
+    "go 30 0 crew:ana with:eva",
+    "log 30 0 crew:ana {each("after", "with")}:go",
+    "eva 30 60 crew:ana",
+  ]
+
+  expect_only_the_first_is_corrected(lines, 4, 10)
+}
