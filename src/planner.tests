@@ -38,6 +38,31 @@ pub fn make_milestones(edit rng: random.Rng, edit jobs: [Job]) {
   }
 }
 
+// Returns more milestones, each with the position of a job that it starts with, and some of that
+// job's crew. One that isn't linked to the job is linked to another of the job's milestones.
+pub fn random_markers(edit rng: random.Rng, jobs: [Job]) -> List<(Job, Int)> {
+  var markers = List<(Job, Int)>()
+  for at, job in jobs {
+    if job.duration == 0 or not job.opens.is_empty() or rng.chance(0.5) { continue }
+    first = jobs.size + markers.size
+    for count in 0..=rng.below(4) {
+      crew = job.crew.filter(_ => rng.chance(0.8))
+      var marker = Job { id: first + count, duration: 0, crew }
+      if count == 0 or rng.chance(0.2) {
+        marker.joins = [(job.id, 0)]
+      } else if rng.chance(0.5) {
+        marker.joins = [(first + rng.below(count), 0)]
+      } else {
+        marker.follows = [(first + rng.below(count), 0)]
+      }
+
+      markers.push((marker, at))
+    }
+  }
+
+  markers
+}
+
 // Crew members 0 to 2 get working hours, and some jobs need a pass. Every job fits sooner or later.
 pub fn add_nights_and_passes(edit rng: random.Rng, edit jobs: List<Job>) {
   for edit job in jobs[1..] {

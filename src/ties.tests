@@ -1,6 +1,7 @@
 // What a delay costs where a crew member has tasks that start together.
+import random
 import ./delta
-import ./planner
+import ./planner { Job, schedule }
 import ./report
 
 // Moves the first `count` lines' starts.
@@ -44,4 +45,30 @@ test "a milestone that follows a start marker moves with it" {
   ]
 
   expect_only_the_first_is_corrected(lines, 4, 10)
+}
+
+// Delays any one job and pulls it back, among markers. The lines are in any order.
+fn expect_one_correction(edit rng: random.Rng, take jobs: List<Job>) {
+  late = rng.below(jobs.size)
+  if rng.chance(0.5) { planner.add_nights_and_passes(edit rng, edit jobs) }
+  var delayed = copy jobs
+  delayed[late].not_before = schedule(jobs)[late] + 1 + rng.below(600)
+
+  markers = planner.random_markers(edit rng, jobs)
+  all = jobs + markers.map(((marker, _)) => marker)
+  var order = List.filled_by(all.size, at => at)
+  rng.shuffle(edit order)
+  texts = [schedule(jobs), schedule(delayed)].map(own => {
+    starts = own + markers.map(((_, job)) => own[job])
+    order.map(at => planner.line(all[at], starts[at])).join("")
+  })
+
+  expect explained(texts[0], texts[1]).contains(" 1 correction,")
+  expect explained(texts[1], texts[0]).contains(" 1 correction,")
+}
+
+test "a delay is the only correction, however milestones are linked to a task's start" (seed: u32) {
+  var rng = random.new(seed), jobs = planner.random_jobs(edit rng, 20)
+  if rng.chance(0.5) { planner.make_milestones(edit rng, edit jobs) }
+  expect_one_correction(edit rng, jobs)
 }
