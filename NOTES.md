@@ -71,6 +71,10 @@
   takes no time and starts `with` it.
 - The first format has neither of those two rules, and takes no notice of links in a crew's order.
   It cuts each circle at the link that closes it.
+- In the seventh format, a circle of tasks that start together is a *knot*, and isn't cut. Its
+  longest task, or the first listed of those, goes by all the links into it, and by its own windows
+  alone. The others just start with that one, so one that waits for another window can cost a
+  correction.
 
 ### Windows
 - A task with `opens:WINDOW` is an opening of that window, from its start to its end, and with
@@ -97,11 +101,15 @@
 
 ### Patches
 - If either plan has `opens:`, `every:` or `during:`, the patch has the third format's predictions,
-  which treat circles and milestones as the second's do. `diff --first-format` then exits with 1.
+  which treat circles and milestones as the second's do, or else the seventh's.
+  `diff --first-format` then exits with 1.
 - In the third format, a crew member's tied tasks keep their old order, whatever their links, if
   that saves corrections, or costs none and no task was edited.
-- If either plan has a clock time, the patch is in the fourth, fifth or sixth format. These predict
-  as the first three do, and are chosen in the same way. `diff --first-format` then exits with 1.
+- If either plan has a clock time, the patch is in the fourth, fifth, sixth or eighth format. These
+  predict as the first three and the seventh do, and are chosen in the same way.
+  `diff --first-format` then exits with 1.
+- The seventh format, or the eighth if either plan has a clock time, is only used if it saves
+  corrections. It's only tried if either plan has a milestone.
 - Stations are upgraded first. One that isn't refuses a patch in a later format, and keeps its plan.
 - Patches aren't proof against forgery. Anyone who has the old plan can make one, and a damaged one
   has about 1 chance in 4 billion of passing its check.

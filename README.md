@@ -28,11 +28,13 @@ If the new plan is `-` or any pipe, and has no bytes, `diff` says that it's empt
 and exits with 2, since the export has probably failed. A named empty file is still a plan. An
 export that stops halfway may pass unnoticed, and its patch then removes the tasks that it left out.
 
-There are six formats of patch, and a build refuses any that's later than its own. The second does
+There are eight formats of patch, and a build refuses any that's later than its own. The second does
 better with circular links and with milestones, which are tasks that take no time, and `diff` only
-uses it when it saves corrections. The third is used whenever either plan has a word about windows.
-The last three are the first three again, for when either plan has a clock time. For a station that
-only has the first, pass `--first-format`, which exits with 1 for windows or clock times.
+uses it when it saves corrections. The third is for when either plan has a word about windows.
+The next three are the first three again, for when either plan has a clock time. The seventh, and
+the eighth for clock times, do better with a crew member's tasks that start together, and are only
+used when they save corrections too. For a station that only has the first, pass `--first-format`,
+which exits with 1 for windows or clock times.
 
 ## Plans
 A plan has a task on each line, in any order: a name, a start, a duration and any links.

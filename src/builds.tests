@@ -5,6 +5,7 @@ import codec
 import random
 import xxh
 import ./delta
+import ./patch
 
 data Recording { old_text: Text, new_text: Text, hex: Text }
 
@@ -248,6 +249,15 @@ test "a thousand tangled revisions get the first build's patches, and are rebuil
   expect digest == 15325367058198218139
 }
 
+// Returns the patch from before the seventh format, which is still sent unless that one saves
+// corrections.
+fn earlier_patch(old_text: Str, new_text: Str) -> List<u8> {
+  (earlier, sent) = (delta.diff(old_text, new_text, :third), delta.diff(old_text, new_text))
+  counts = [earlier, sent].map(bytes => patch.decode(bytes).surprises.corrections.size)
+  expect sent == earlier or (sent[0] == 0xcb and counts[1] < counts[0])
+  earlier
+}
+
 // Most tasks are milestones that start together, so the second format is often the better one.
 test "a thousand revisions with many ties get the second format's first patches" {
   var rng = random.new(2), digest: u64 = 0, in_second_format = 0
@@ -260,7 +270,7 @@ test "a thousand revisions with many ties get the second format's first patches"
     }
 
     (old_text, new_text) = (text_of(rows), text_of(drawn_revision(edit rng, rows)))
-    bytes = delta.diff(old_text, new_text)
+    bytes = earlier_patch(old_text, new_text)
     expect delta.apply(old_text, bytes) == new_text.bytes
     digest = xxh.xxh64(bytes, digest)
     in_second_format += Int(bytes[0] == 0xc6)
@@ -288,7 +298,7 @@ test "a thousand tangled revisions with windows get the third format's first pat
     }
 
     (old_text, new_text) = (text_of(rows), text_of(drawn_revision(edit rng, rows)))
-    bytes = delta.diff(old_text, new_text)
+    bytes = earlier_patch(old_text, new_text)
     expect delta.apply(old_text, bytes) == new_text.bytes
     digest = xxh.xxh64(bytes, digest)
   }

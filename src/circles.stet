@@ -26,6 +26,7 @@ pub fn Graph.backward_links(self, starts: [Time]) -> Cuts {
   claim @are_in_circles(result)
 
   order = @dependency_order(Set())
+  if not @is_cut_by(order) { return Set() }
   leaders = List<List<Size>>.filled_by(order.size, task => @edges_of(task).map(edge => edge.leader))
   var times = List<Time>.filled_by(order.size, task => starts.get(task) else (-max_time))
   for task in order {

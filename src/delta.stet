@@ -15,7 +15,7 @@ pub table Refusal | message: Str {
 }
 
 // Returns the patch that turns the first plan into the second, in no later format than the
-// `newest`, if that's given. The formats for clock times are later than any that it can name.
+// `newest`, if that's given. The formats for clock times count as later than any that it names.
 pub fn diff(old_text: [u8], new_text: [u8], newest: Format? = none) -> List<u8> fails BadPlan {
   claim terminates
   claim if succeeds { rebuilds(old_text, result, new_text) }
@@ -41,7 +41,7 @@ fn compare(old_text: [u8], new_text: [u8], newest: Format? = none) -> Patch fail
   var catalog = Catalog.new()
   before = catalog.read_plan(old_text) catch line { fail BadPlan.old_plan(line) }
   after = catalog.read_plan(new_text) catch line { fail BadPlan.new_plan(line) }
-  predictions = newest else :third
+  predictions = newest else :seventh
   if not predictions.can_carry(catalog) { fail BadPlan.needs_third_format }
   if newest is not none and catalog.mentions_clock_times { fail BadPlan.needs_clock_format }
 

@@ -532,7 +532,8 @@ test "moves take as many bytes with three-digit days as in plain numbers" (seed:
   clocked = plain.map(text => planner.in_clock_times(text, List.filled(text.size, 3)))
   (plain_bytes, bytes) = (diff(plain[0], plain[1]), diff(clocked[0], clocked[1]))
   expect apply(clocked[0], bytes) == clocked[1].bytes
-  expect bytes.size == plain_bytes.size and bytes[0] == plain_bytes[0] + 3
+  expect bytes.size == plain_bytes.size
+  expect bytes[0] == if plain_bytes[0] == 0xcb { 0xcc } else { plain_bytes[0] + 3 }
 }
 
 // These make a patch wrong in ways that still decode, so that they reach the code that applies it.

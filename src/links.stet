@@ -1,6 +1,6 @@
 // Turns a plan's links into a graph, and finds the order in which to walk it. A task is known here
 // by its position in the list of tasks.
-part circles, proofs/circles, proofs/links
+part circles, ties, proofs/circles, proofs/links
 
 import ./forecast { Ready }
 import ./moves { has_no_repeats }
@@ -115,12 +115,17 @@ fn Graph.add(edit self, follower: Size, edge: Edge) {
 
 // Drops every link but those between tasks that start together.
 fn Graph.keep_ties(edit self, starts: [Time]) {
-  for follower, start in starts {
+  @keep((follower, edge) => starts[edge.leader] == starts[follower])
+}
+
+// Drops the links that don't pass, given their followers.
+fn Graph.keep(edit self, passes: fn(Size, Edge) -> Bool) {
+  for follower in 0..@firsts.size {
     (first, end) = (@firsts[follower], @ends[follower])
     @ends[follower] = first
     for at in first..end {
       edge = @edges[at]
-      if starts[edge.leader] == start { @add(follower, edge) }
+      if passes(follower, edge) { @add(follower, edge) }
     }
   }
 }

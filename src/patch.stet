@@ -1,7 +1,8 @@
 // A patch's contents, and its bytes. Numbers are in the codes of codes.stet.
 //
 //     8 bits       the format, 0xc5, 0xc6 or 0xc7, which differ only in their predictions, or
-//                  0xc8, 0xc9 or 0xca, which are the same three for plans with clock times
+//                  0xc8, 0xc9 or 0xca, which are the same three for plans with clock times, or
+//                  0xcb, which has other predictions again, or 0xcc, which is that with clock times
 //     32 bits      the old plan's check
 //     32 bits      the new plan's check
 //     preamble     a bit, and a splice if it's 1
@@ -27,12 +28,14 @@ import ./timing { Format, QueueChange, Surprises }
 import ./walk { Correction }
 
 table byte_of(format: Format, has_clock_times: Bool) -> u8 {
-  :first  | false => 0xc5
-  :second | false => 0xc6
-  :third  | false => 0xc7
-  :first  | true  => 0xc8
-  :second | true  => 0xc9
-  :third  | true  => 0xca
+  :first   | false => 0xc5
+  :second  | false => 0xc6
+  :third   | false => 0xc7
+  :first   | true  => 0xc8
+  :second  | true  => 0xc9
+  :third   | true  => 0xca
+  :seventh | false => 0xcb
+  :seventh | true  => 0xcc
 }
 
 fn format_of(byte: u8) -> (Format, Bool)? {

@@ -1,6 +1,7 @@
 // What a delay costs where a crew member has tasks that start together.
 import random
 import ./delta
+import ./patch
 import ./planner { Job, schedule }
 import ./report
 
@@ -17,8 +18,8 @@ fn shifted(lines: [Text], count: Int, amount: Int) -> Text {
   text
 }
 
-fn explained(old_text: Str, new_text: Str) -> Text {
-  report.explain(old_text, delta.diff(old_text, new_text))
+fn corrections_in(old_text: Str, new_text: Str) -> Int {
+  patch.decode(delta.diff(old_text, new_text)).surprises.corrections.size
 }
 
 // Delays the first `count` lines or pulls them back, in either notation, with or without hours.
@@ -31,7 +32,7 @@ fn expect_only_the_first_is_corrected(lines: [Text], count: Int, delay: Int) {
   })
 
   times = [was, now].map(time => if width == 0 { "{time}" } else { planner.clock_time(time, 3) })
-  expect explained(texts[0], texts[1])
+  expect report.explain(texts[0], delta.diff(texts[0], texts[1]))
     == "corrected {lines[0].cut(' ').0} to {times[1]}, predicted {times[0]}\n"
       + "{count} tasks moved, 1 correction, 12 bytes\n"
 }
@@ -47,10 +48,11 @@ test "a milestone that follows a start marker moves with it" {
   expect_only_the_first_is_corrected(lines, 4, 10)
 }
 
-// Delays any one job and pulls it back, among markers. The lines are in any order.
+// Delays any one job and pulls it back, among markers, with the lines shuffled.
 fn expect_one_correction(edit rng: random.Rng, take jobs: List<Job>) {
   late = rng.below(jobs.size)
-  if rng.chance(0.5) { planner.add_nights_and_passes(edit rng, edit jobs) }
+  has_windows = rng.chance(0.5)
+  if has_windows { planner.add_nights_and_passes(edit rng, edit jobs) }
   var delayed = copy jobs
   delayed[late].not_before = schedule(jobs)[late] + 1 + rng.below(600)
 
@@ -58,13 +60,17 @@ fn expect_one_correction(edit rng: random.Rng, take jobs: List<Job>) {
   all = jobs + markers.map(((marker, _)) => marker)
   var order = List.filled_by(all.size, at => at)
   rng.shuffle(edit order)
+
+  // Listed after a marker, a milestone would be in its knot, where its own windows don't count.
+  if has_windows { order.sort_by(at => at >= jobs.size or all[at].duration > 0) }
   texts = [schedule(jobs), schedule(delayed)].map(own => {
     starts = own + markers.map(((_, job)) => own[job])
     order.map(at => planner.line(all[at], starts[at])).join("")
   })
 
-  expect explained(texts[0], texts[1]).contains(" 1 correction,")
-  expect explained(texts[1], texts[0]).contains(" 1 correction,")
+  // A pull costs none if a crew member's new order explains it.
+  expect corrections_in(texts[0], texts[1]) == 1
+  expect corrections_in(texts[1], texts[0]) <= 1
 }
 
 test "a delay is the only correction, however milestones are linked to a task's start" (seed: u32) {

@@ -14,11 +14,12 @@ pub data QueueChange { member: Size, moves: List<Move> }
 // The predictions are a part of a patch's format. In the first, a crew member's tasks that tie keep
 // the order of their lines, and a circle is cut wherever the walk happens to close it. In the
 // second, ties follow their links, no task waits for a milestone that marks its start, and a circle
-// is cut at its links to tasks that started later. The third adds windows to the second.
-pub type Format = first | second | third
+// is cut at its links to tasks that started later. The third adds windows to the second. The
+// fourth to the sixth are those three with clock times. The seventh adds ties.stet to the third.
+pub type Format = first | second | third | seventh
 
 pub fn Format.can_carry(self, catalog: Catalog) -> Bool {
-  self == :third or not catalog.mentions_windows
+  self is :third | :seventh or not catalog.mentions_windows
 }
 
 // Returns the ranks that settle ties in a queue. The `order` gives the one that the tasks have so
@@ -32,7 +33,7 @@ fn Format.ranks(
 ) -> List<Size> {
   match self {
     :first => List<Size>.filled(tasks.size, 0)
-    :second | :third => links.rank_by_links(catalog, tasks, starts, order())
+    :second | :third | :seventh => links.rank_by_links(catalog, tasks, starts, order())
   }
 }
 
@@ -64,7 +65,13 @@ fn Baseline.new(format: Format, catalog: Catalog, before: [Task], draft: Draft) 
   old_ranks = format.ranks(catalog, before, old_starts, () => list_order(before))
   var old_queues = Crew.of(catalog, before).queues
   for edit queue in old_queues { links.sort_queue(edit queue, before, old_starts, old_ranks) }
-  old_graph = Graph.new(catalog, before, old_queues, passes_markers: format != :first)
+  var old_graph = Graph.new(catalog, before, old_queues, passes_markers: format != :first)
+  overlaps = old_graph.overlaps(before, old_starts)
+  if format == :seventh {
+    old_graph.allow(overlaps, before)
+    old_graph.untie_knots(before)
+  }
+
   old_hours = Hours.of(catalog, before)
   old_calendar = old_hours.calendar(old_starts)
   var hours = Hours.of(catalog, draft.tasks)
@@ -90,7 +97,7 @@ fn Baseline.new(format: Format, catalog: Catalog, before: [Task], draft: Draft) 
     links.sort_queue(edit queue[..kept], draft.tasks, starts, ranks)
   }
 
-  Baseline { pasts, starts, ranks, queues, hours, overlaps: old_graph.overlaps(before, old_starts) }
+  Baseline { pasts, starts, ranks, queues, hours, overlaps }
 }
 
 // The order that all the queues are in: the kept tasks by their old starts, and then the added
@@ -165,13 +172,13 @@ fn Baseline.walk(take self, format: Format, catalog: Catalog, draft: Draft) -> W
 
   var graph = Graph.new(catalog, draft.tasks, @queues, passes_markers: format != :first)
   graph.allow(@overlaps, draft.tasks)
+  if format == :seventh { graph.untie_knots(draft.tasks) }
   cuts = if format == :first { Set() } else { graph.backward_links(@starts[..@pasts.size]) }
   Walk.new(graph, cuts, take @hours, take @pasts, take @starts)
 }
 
 // Returns what the receiver has to be told, to arrive at the `actual` starts of the draft's tasks.
-// Windows need the third format. Otherwise, since every build can read the first, the second is
-// only used if it saves corrections.
+// Since older builds can't read the seventh format, it's only used if it saves corrections.
 pub fn Surprises.find(
   newest: Format,
   catalog: Catalog,
@@ -188,6 +195,32 @@ pub fn Surprises.find(
   claim if result.walk(catalog, before, draft) returns received {
     received is some(walk) and walk.needs(result.habit, result.corrections, actual)
   }
+
+  earlier = find_up_to_third(newest, catalog, before, draft, actual)
+
+  // If tasks only moved, and kept their order, one of them has to be corrected in any format.
+  fewest = Int(earlier.queues.is_empty() and draft.tasks == before)
+  if newest != :seventh or earlier.corrections.size <= fewest { return earlier }
+  if not may_have_ties(before, draft) { return earlier }
+  (other, _) = find_in(:seventh, catalog, before, draft, actual)
+  if other.corrections.size < earlier.corrections.size { other } else { earlier }
+}
+
+// Other plans have little to gain from the seventh format, so they're spared its walk.
+fn may_have_ties(before: [Task], draft: Draft) -> Bool {
+  before.any(task => task.duration == 0) or draft.tasks.any(task => task.duration == 0)
+}
+
+// Windows need the third format. Otherwise, since every build can read the first, the second is
+// only used if it saves corrections.
+fn find_up_to_third(
+  newest: Format,
+  catalog: Catalog,
+  before: [Task],
+  draft: Draft,
+  actual: [Time],
+) -> Surprises {
+  require actual.size == draft.tasks.size
 
   if catalog.mentions_windows { return find_with_windows(catalog, before, draft, actual) }
 

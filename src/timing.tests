@@ -12,7 +12,7 @@ fn surprises_in(old_text: Str, new_text: Str) -> Text {
   positions = catalog.positions(after.tasks)
   actual = draft.tasks.filter_map(task => after.tasks[try positions[task.name]].start)
 
-  surprises = Surprises.find(:third, catalog, before.tasks, draft, actual)
+  surprises = Surprises.find(:seventh, catalog, before.tasks, draft, actual)
   expect surprises.starts(catalog, before.tasks, draft) == actual
 
   var words = surprises.queues.map(change => "{change.moves.size} moved")
