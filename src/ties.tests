@@ -78,3 +78,16 @@ test "a delay is the only correction, however milestones are linked to a task's 
   if rng.chance(0.5) { planner.make_milestones(edit rng, edit jobs) }
   expect_one_correction(edit rng, jobs)
 }
+
+test "a double booking that doesn't move adds nothing to a delay" {
+  lines: List<Text> = [
+    "air 0 10",
+    "eva 10 60 crew:ana after:air",
+    "call 10 0 crew:ana with:eva",
+    "meal 500 30 crew:bo",
+    "brief 500 30 crew:bo",
+    "photo 500 5 crew:cy with:brief",
+  ]
+
+  expect_only_the_first_is_corrected(lines, 3, 7)
+}
