@@ -48,8 +48,8 @@ test "a milestone that follows a start marker moves with it" {
   expect_only_the_first_is_corrected(lines, 4, 10)
 }
 
-// Delays any one job and pulls it back, among markers, with the lines shuffled.
-fn expect_one_correction(edit rng: random.Rng, take jobs: List<Job>) {
+// Returns a plan with markers and shuffled lines, before and after any one job is delayed.
+fn draw_delay(edit rng: random.Rng, take jobs: List<Job>) -> (Text, Text) {
   late = rng.below(jobs.size)
   has_windows = rng.chance(0.5)
   if has_windows { planner.add_nights_and_passes(edit rng, edit jobs) }
@@ -68,15 +68,51 @@ fn expect_one_correction(edit rng: random.Rng, take jobs: List<Job>) {
     order.map(at => planner.line(all[at], starts[at])).join("")
   })
 
+  (texts[0], texts[1])
+}
+
+fn expect_one_correction(early: Str, late: Str) {
+  expect corrections_in(early, late) == 1
+
   // A pull costs none if a crew member's new order explains it.
-  expect corrections_in(texts[0], texts[1]) == 1
-  expect corrections_in(texts[1], texts[0]) <= 1
+  expect corrections_in(late, early) <= 1
 }
 
 test "a delay is the only correction, however milestones are linked to a task's start" (seed: u32) {
   var rng = random.new(seed), jobs = planner.random_jobs(edit rng, 20)
   if rng.chance(0.5) { planner.make_milestones(edit rng, edit jobs) }
-  expect_one_correction(edit rng, jobs)
+  (early, late) = draw_delay(edit rng, jobs)
+  expect_one_correction(early, late)
+}
+
+// These have names and a crew of their own. Most of them tie, and their links go anywhere.
+fn bystanders(edit rng: random.Rng) -> Text {
+  var text = ""
+  shortest = rng.below(2)
+  for id in 0..10 {
+    text.add("b{id} {rng.below(2)} {shortest + 5 * rng.below(2)} crew:d{rng.below(2)}")
+    for _ in 0..rng.below(3) {
+      text.add(" {if rng.chance(0.5) { "after" } else { "with" }}:b{rng.below(10)}")
+    }
+
+    text.add("\n")
+  }
+
+  text
+}
+
+test "tasks that don't move add no correction to a delay elsewhere" (seed: u32) {
+  var rng = random.new(seed)
+  (early, late) = draw_delay(edit rng, planner.random_jobs(edit rng, 10))
+  others = bystanders(edit rng)
+  expect_one_correction(early + others, late + others)
+
+  // This needs more than the first format too, though it has no milestone.
+  strays = [0, 7].map(at => {
+    "a {at} 10 after:d\nb {at + 10} 5 after:a\nc {at + 10} 5 after:a\nd {at + 15} 5 after:b after:c\n"
+  })
+
+  expect_one_correction(strays[0] + others, strays[1] + others)
 }
 
 test "a double booking that doesn't move adds nothing to a delay" {
