@@ -109,7 +109,8 @@
   predict as the first three and the seventh do, and are chosen in the same way.
   `diff --first-format` then exits with 1.
 - The seventh format, or the eighth if either plan has a clock time, is only used if it saves
-  corrections. It's only tried if either plan has a milestone.
+  corrections. It's only tried if either plan has a milestone, or the old one gives a crew member
+  two tasks with the same start and duration. Tied tasks always keep their old order in it.
 - Stations are upgraded first. One that isn't refuses a patch in a later format, and keeps its plan.
 - Patches aren't proof against forgery. Anyone who has the old plan can make one, and a damaged one
   has about 1 chance in 4 billion of passing its check.

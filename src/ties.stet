@@ -5,6 +5,19 @@
 // The tasks in such a *knot* can only start together, so they move as one.
 part of links
 
+// Returns each set of a crew member's tasks that have the same start and duration, as it's listed.
+pub fn ties_in(catalog: Catalog, tasks: [Task]) -> Queues {
+  var queues = Crew.of(catalog, tasks).queues, ties: Queues = []
+  for edit queue in queues {
+    queue.sort_by(task => (tasks[task].start, tasks[task].duration))
+    for run in queue.chunks_by(task => (tasks[task].start, tasks[task].duration)) {
+      if run.size > 1 { ties.push(run) }
+    }
+  }
+
+  ties
+}
+
 // Gives each knot's links to its longest task, whose windows are the hardest to fit, and has the
 // others just start with that one.
 pub fn Graph.untie_knots(edit self, tasks: [Task]) {

@@ -201,14 +201,18 @@ pub fn Surprises.find(
   // If tasks only moved, and kept their order, one of them has to be corrected in any format.
   fewest = Int(earlier.queues.is_empty() and draft.tasks == before)
   if newest != :seventh or earlier.corrections.size <= fewest { return earlier }
-  if not may_have_ties(before, draft) { return earlier }
-  (other, _) = find_in(:seventh, catalog, before, draft, actual)
+  if not may_have_ties(catalog, before, draft) { return earlier }
+
+  // A new link against a tie's old order only makes a knot, so there's no need to rank them again.
+  (other, _) = find_in(:seventh, catalog, before, draft, actual, keeps_ties: true)
   if other.corrections.size < earlier.corrections.size { other } else { earlier }
 }
 
 // Other plans have little to gain from the seventh format, so they're spared its walk.
-fn may_have_ties(before: [Task], draft: Draft) -> Bool {
-  before.any(task => task.duration == 0) or draft.tasks.any(task => task.duration == 0)
+fn may_have_ties(catalog: Catalog, before: [Task], draft: Draft) -> Bool {
+  before.any(task => task.duration == 0)
+    or draft.tasks.any(task => task.duration == 0)
+    or not links.ties_in(catalog, before).is_empty()
 }
 
 // Windows need the third format. Otherwise, since every build can read the first, the second is
