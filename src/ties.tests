@@ -48,6 +48,18 @@ test "a milestone that follows a start marker moves with it" {
   expect_only_the_first_is_corrected(lines, 4, 10)
 }
 
+test "another task's link doesn't swap tied milestones, in a plan with a window" {
+  lines: List<Text> = [
+    "prep 0 30",
+    "watch 30 {each("20 crew:bo", "0 crew:bo", "0 crew:ana")} after:go",
+    "ready 30 0 crew:ana after:prep",
+    "go 30 0 crew:ana",
+    "day 0 1000 opens:ana",
+  ]
+
+  expect_only_the_first_is_corrected(lines, 4, 10)
+}
+
 // Returns a plan with markers and shuffled lines, before and after any one job is delayed.
 fn draw_delay(edit rng: random.Rng, take jobs: List<Job>) -> (Text, Text) {
   late = rng.below(jobs.size)
