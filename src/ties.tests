@@ -60,8 +60,9 @@ test "another task's link doesn't swap tied milestones, in a plan with a window"
   expect_only_the_first_is_corrected(lines, 4, 10)
 }
 
-// Returns a plan with markers and shuffled lines, before and after any one job is delayed.
-fn draw_delay(edit rng: random.Rng, take jobs: List<Job>) -> (Text, Text) {
+// Returns a plan with markers and shuffled lines, before and after any one job is delayed. A crew
+// member's milestones are listed in turn, unless they `are_linked` in their order.
+fn draw_delay(edit rng: random.Rng, take jobs: List<Job>, are_linked: Bool = true) -> (Text, Text) {
   late = rng.below(jobs.size)
   has_windows = rng.chance(0.5)
   if has_windows { planner.add_nights_and_passes(edit rng, edit jobs) }
@@ -70,8 +71,16 @@ fn draw_delay(edit rng: random.Rng, take jobs: List<Job>) -> (Text, Text) {
 
   markers = planner.random_markers(edit rng, jobs)
   all = jobs + markers.map(((marker, _)) => marker)
-  var order = List.filled_by(all.size, at => at)
-  rng.shuffle(edit order)
+  var places = all.map(_ => rng.below(1000))
+  for at, job in jobs {
+    for earlier, other in jobs[..at] {
+      is_tie =
+        job.duration == 0 and other.duration == 0 and job.crew.any(one => other.crew.has(one))
+      if is_tie and not are_linked { places[at] = max(places[at], places[earlier]) }
+    }
+  }
+
+  var order = List.filled_by(all.size, at => at).sorted_by(at => places[at])
 
   // Listed after a marker, a milestone would be in its knot, where its own windows don't count.
   if has_windows { order.sort_by(at => at >= jobs.size or all[at].duration > 0) }
@@ -94,6 +103,20 @@ test "a delay is the only correction, however milestones are linked to a task's 
   var rng = random.new(seed), jobs = planner.random_jobs(edit rng, 20)
   if rng.chance(0.5) { planner.make_milestones(edit rng, edit jobs) }
   (early, late) = draw_delay(edit rng, jobs)
+  expect_one_correction(early, late)
+}
+
+test "a delay is the only correction, where only the lines give milestones' order" (seed: u32) {
+  var rng = random.new(seed), jobs = planner.random_jobs(edit rng, 20)
+  for edit job in jobs[1..] {
+    if rng.chance(0.6) { job.duration = 0 }
+
+    // With no lags, most tasks start together with one that they're linked to.
+    for edit link in job.follows { link.1 = 0 }
+    for edit link in job.joins { link.1 = 0 }
+  }
+
+  (early, late) = draw_delay(edit rng, jobs, are_linked: false)
   expect_one_correction(early, late)
 }
 
