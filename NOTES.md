@@ -60,6 +60,9 @@
   start together the shorter comes first, then the one that the other is linked to follow, and then
   the one that was first before, or is listed first. If the planners had another order in mind, each
   such pair can cost a correction.
+- In the seventh format, a link from any other task leaves that order alone, unless the lines and
+  the links make a circle. There, a task that's listed above one that it follows waits for its turn,
+  and those between go ahead of it.
 - A broken link keeps its overlap, even if the link or its leader's duration is edited. So a task
   that moves to where its mended link allows costs a correction.
 - An added task with no link to go by is predicted to start at 0, or at its first fit from then on.

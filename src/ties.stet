@@ -18,6 +18,57 @@ pub fn ties_in(catalog: Catalog, tasks: [Task]) -> Queues {
   ties
 }
 
+// Returns each task's rank. A crew member's tied tasks keep the order of their lines, unless that
+// makes a circle with the links. Unlike in `rank_by_links`, no link from outside one can swap them.
+pub fn rank_by_lines(catalog: Catalog, tasks: [Task], starts: [Time]) -> List<Size> {
+  var linked = Graph.new(catalog, tasks, [])
+  linked.keep_ties(starts)
+  var listed = copy linked
+  for tie in ties_in(catalog, tasks) {
+    for at in 1..tie.size { listed.add(tie[at], Edge { leader: tie[at - 1], offset: 0 }) }
+  }
+
+  var order = listed.dependency_order(Set())
+  if listed.is_cut_by(order) {
+    groups = listed.groups(order)
+    linked.keep((follower, edge) => groups[follower] == groups[edge.leader])
+    order = linked.waiting_order()
+    order.sort_by_int(task => groups[task])
+  }
+
+  var ranks = List<Size>.filled(tasks.size, 0)
+  for rank, task in order { ranks[task] = rank }
+  ranks
+}
+
+// Takes the first task whose leaders have all been taken, again and again. Any that a circle holds
+// up come last.
+fn Graph.waiting_order(self) -> List<Size> {
+  followers = @turned_around()
+  var waits = List<Int>.filled_by(@firsts.size, task => @edges_of(task).size), order = List<Size>()
+  var next: Size = 0, passed = Heap<Size>()  // The heap has the free tasks from before `next`.
+  for _ in 0..waits.size {
+    task = passed.pop((a, b) => a < b) else {
+      next += 1 + (waits[next..].find(0) else break)
+      next - 1
+    }
+
+    order.push(task)
+    for edge in followers.edges_of(task) {
+      waits[edge.leader] -= 1
+      if waits[edge.leader] == 0 and edge.leader < next {
+        passed.push(edge.leader, (a, b) => a < b)
+      }
+    }
+  }
+
+  for task, count in waits {
+    if count > 0 { order.push(task) }
+  }
+
+  order
+}
+
 // Gives each knot's links to its longest task, whose windows are the hardest to fit, and has the
 // others just start with that one.
 pub fn Graph.untie_knots(edit self, tasks: [Task]) {

@@ -82,8 +82,9 @@ fn draw_delay(edit rng: random.Rng, take jobs: List<Job>, are_linked: Bool = tru
 
   var order = List.filled_by(all.size, at => at).sorted_by(at => places[at])
 
-  // Listed after a marker, a milestone would be in its knot, where its own windows don't count.
-  if has_windows { order.sort_by(at => at >= jobs.size or all[at].duration > 0) }
+  // A milestone that's listed after a marker is in a circle with it, where neither its own windows
+  // nor its line are sure to count.
+  if has_windows or not are_linked { order.sort_by(at => at >= jobs.size) }
   texts = [schedule(jobs), schedule(delayed)].map(own => {
     starts = own + markers.map(((_, job)) => own[job])
     order.map(at => planner.line(all[at], starts[at])).join("")

@@ -23,7 +23,7 @@ pub fn Format.can_carry(self, catalog: Catalog) -> Bool {
 }
 
 // Returns the ranks that settle ties in a queue. The `order` gives the one that the tasks have so
-// far.
+// far. The seventh format only ranks the old plan, where that's the order of the lines.
 fn Format.ranks(
   self,
   catalog: Catalog,
@@ -33,7 +33,8 @@ fn Format.ranks(
 ) -> List<Size> {
   match self {
     :first => List<Size>.filled(tasks.size, 0)
-    :second | :third | :seventh => links.rank_by_links(catalog, tasks, starts, order())
+    :second | :third => links.rank_by_links(catalog, tasks, starts, order())
+    :seventh => links.rank_by_lines(catalog, tasks, starts)
   }
 }
 
