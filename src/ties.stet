@@ -72,7 +72,7 @@ fn Graph.waiting_order(self) -> List<Size> {
 // Gives each knot's links to its longest task, whose windows are the hardest to fit, and has the
 // others just start with that one.
 pub fn Graph.untie_knots(edit self, tasks: [Task]) {
-  claim @task_count() == old @task_count()
+  claim if old @task_count() == tasks.size { @task_count() == tasks.size }
 
   var gapless = copy self
   gapless.keep((_, edge) => edge.offset == 0)

@@ -55,24 +55,28 @@ type Baseline {
   ranks: List<Size>,   // Only the kept tasks have one.
   queues: Queues,      // The kept tasks in their old order, and then the added ones.
   overlaps: Overlaps,
-  hours: Hours,  // A task that didn't fit in the old plan has no windows.
+  hours: Hours,   // A task that didn't fit in the old plan has no windows.
+  graph: Graph?,  // The old plan's, if no task was edited. It's slow to make again.
 }
 
 fn Baseline.new(format: Format, catalog: Catalog, before: [Task], draft: Draft) -> Baseline {
   claim result.starts.size == draft.tasks.size
   claim every queue in result.queues { has_no_repeats(queue) }
+  claim if result.graph is some(graph) { graph.task_count() == draft.tasks.size }
 
   old_starts = before.map(task => task.start)
   old_ranks = format.ranks(catalog, before, old_starts, () => list_order(before))
   var old_queues = Crew.of(catalog, before).queues
-  for edit queue in old_queues { links.sort_queue(edit queue, before, old_starts, old_ranks) }
-  var old_graph = Graph.new(catalog, before, old_queues, passes_markers: format != :first)
-  overlaps = old_graph.overlaps(before, old_starts)
-  if format == :seventh {
-    old_graph.allow(overlaps, before)
-    old_graph.untie_knots(before)
+  for edit queue in old_queues {
+    invariant every each in old_queues { has_no_repeats(each) }
+
+    links.sort_queue(edit queue, before, old_starts, old_ranks)
   }
 
+  var old_graph = Graph.new(catalog, before, old_queues, passes_markers: format != :first)
+  overlaps = old_graph.overlaps(before, old_starts)
+  old_graph.allow(overlaps, before)
+  if format == :seventh { old_graph.untie_knots(before) }
   old_hours = Hours.of(catalog, before)
   old_calendar = old_hours.calendar(old_starts)
   var hours = Hours.of(catalog, draft.tasks)
@@ -90,6 +94,10 @@ fn Baseline.new(format: Format, catalog: Catalog, before: [Task], draft: Draft) 
 
   starts = List<Time>.filled_by(draft.tasks.size, task => pasts.get(task)?.start else 0)
   ranks = draft.origins.map(origin => old_ranks[origin])
+  if draft.origins.size == before.size and draft.tasks == before {
+    return Baseline { pasts, starts, ranks, queues: old_queues, hours, overlaps, graph: old_graph }
+  }
+
   var queues = Crew.of(catalog, draft.tasks).queues
   for edit queue in queues {
     invariant every each in queues { has_no_repeats(each) }
@@ -98,7 +106,7 @@ fn Baseline.new(format: Format, catalog: Catalog, before: [Task], draft: Draft) 
     links.sort_queue(edit queue[..kept], draft.tasks, starts, ranks)
   }
 
-  Baseline { pasts, starts, ranks, queues, hours, overlaps }
+  Baseline { pasts, starts, ranks, queues, hours, overlaps, graph: none }
 }
 
 // The order that all the queues are in: the kept tasks by their old starts, and then the added
@@ -166,14 +174,26 @@ fn change_queues(edit queues: Queues, changes: [QueueChange]) -> Bool {
   true
 }
 
-// The walk through the new plan, once the queues are in their new order.
-fn Baseline.walk(take self, format: Format, catalog: Catalog, draft: Draft) -> Walk {
+// The walk through the new plan, once those changes have been made to the queues.
+fn Baseline.walk(
+  take self,
+  format: Format,
+  catalog: Catalog,
+  draft: Draft,
+  changes: [QueueChange],
+) -> Walk {
   proved require @starts.size == draft.tasks.size
+  proved require if @graph is some(graph) { graph.task_count() == draft.tasks.size }
   claim result.task_count() == draft.tasks.size
 
-  var graph = Graph.new(catalog, draft.tasks, @queues, passes_markers: format != :first)
-  graph.allow(@overlaps, draft.tasks)
-  if format == :seventh { graph.untie_knots(draft.tasks) }
+  if not changes.is_empty() { @graph = none }
+  graph = take @graph else {
+    var made = Graph.new(catalog, draft.tasks, @queues, passes_markers: format != :first)
+    made.allow(@overlaps, draft.tasks)
+    if format == :seventh { made.untie_knots(draft.tasks) }
+    made
+  }
+
   cuts = if format == :first { Set() } else { graph.backward_links(@starts[..@pasts.size]) }
   Walk.new(graph, cuts, take @hours, take @pasts, take @starts)
 }
@@ -268,7 +288,7 @@ fn find_in(
   ranking: Format = if keeps_ties { :first } else { format }
   ranks = ranking.ranks(catalog, draft.tasks, actual, () => baseline.order(draft.tasks))
   queues = sort_queues(edit baseline.queues, draft.tasks, actual, ranks)
-  walk = baseline.walk(format, catalog, draft)
+  walk = baseline.walk(format, catalog, draft, queues)
   (habit, corrections) = walk.correct(actual)
   (Surprises { format, queues, habit, corrections }, walk.has_circle())
 }
@@ -279,7 +299,7 @@ pub fn Surprises.walk(self, catalog: Catalog, before: [Task], draft: Draft) -> W
   if not @format.can_carry(catalog) { return none }
   var baseline = Baseline.new(@format, catalog, before, draft)
   if not change_queues(edit baseline.queues, @queues) { return none }
-  baseline.walk(@format, catalog, draft)
+  baseline.walk(@format, catalog, draft, @queues)
 }
 
 // Returns the start of each of the draft's tasks, or none if the surprises don't fit it.
