@@ -187,6 +187,34 @@ test "this build makes and applies the first patches for clock times" {
   expect delta.diff(recording.old_text, recording.new_text) == bytes
 }
 
+const seventh_recordings: List<Recording> = [
+  // A knot moves as one.
+  Recording {
+    old_text: "prep 0 30 crew:ana\ngo 30 0 crew:ana with:eva\nlog 30 0 crew:ana after:go\neva 30 60 crew:ana\n",
+    new_text: "prep 10 30 crew:ana\ngo 40 0 crew:ana with:eva\nlog 40 0 crew:ana after:go\neva 40 60 crew:ana\n",
+    hex: "cb1b940a5053c139d07d4c98",
+  },
+  // Tied milestones keep the order of their lines.
+  Recording {
+    old_text: "prep 0 30\nwatch 30 20 crew:bo after:go\nready 30 0 crew:ana after:prep\ngo 30 0 crew:ana\nday 0 1000 opens:ana\n",
+    new_text: "prep 10 30\nwatch 40 20 crew:bo after:go\nready 40 0 crew:ana after:prep\ngo 40 0 crew:ana\nday 0 1000 opens:ana\n",
+    hex: "cb479788cb15b7af3a7d4c98",
+  },
+  // A knot waits for morning, in clock times.
+  Recording {
+    old_text: "day 045/06:00 840 opens:ana every:1440\nprep 045/18:00 30 crew:ana\ngo 045/18:30 0 crew:ana with:eva\nlog 045/18:30 0 crew:ana after:go\neva 045/18:30 60 crew:ana\n",
+    new_text: "day 045/06:00 840 opens:ana every:1440\nprep 045/19:00 30 crew:ana\ngo 046/06:00 0 crew:ana with:eva\nlog 046/06:00 0 crew:ana after:go\neva 046/06:00 60 crew:ana\n",
+    hex: "cceee419132b67daac7d211c60",
+  },
+]
+
+test "this build makes and applies the seventh and eighth formats' first patches" {
+  recording = seventh_recordings[each(0..seventh_recordings.size)]
+  bytes = codec.from_hex(recording.hex) else panic("a recording is in hex")
+  expect delta.apply(recording.old_text, bytes) == recording.new_text.bytes
+  expect delta.diff(recording.old_text, recording.new_text) == bytes
+}
+
 // The digests below depend on every draw from here on, so no other test shares these helpers.
 data Row { id: Int, start: Int, rest: Text }
 
@@ -304,4 +332,30 @@ test "a thousand tangled revisions with windows get the third format's first pat
   }
 
   expect digest == 3668035545220371068
+}
+
+// Nearly all the tasks tie, and their links have no lags, so knots are common.
+test "a thousand revisions with knots get the seventh format's first patches" {
+  var rng = random.new(4), digest: u64 = 0, in_seventh_format = 0
+  for _ in 0..1000 {
+    var rows = List<Row>()
+    for id in 0..14 {
+      rest = drawn_row(edit rng, id).rest.replace("+1", "").replace("+2", "")
+      duration = if rng.chance(0.7) { "0" } else { rest[..1] }
+      rows.push(Row { id, start: rng.below(2), rest: "{duration}{rest[1..]} crew:c{rng.below(3)}" })
+    }
+
+    if rng.chance(0.3) { rows[0].rest = "4 opens:c0 every:5" }
+    moved = rows.map(row => Row { ..row, start: row.start + 3 })
+    revised = if rng.chance(0.5) { moved } else { drawn_revision(edit rng, rows) }
+    (old_text, new_text) = (text_of(rows), text_of(revised))
+    _ = earlier_patch(old_text, new_text)
+    bytes = delta.diff(old_text, new_text)
+    expect delta.apply(old_text, bytes) == new_text.bytes
+    digest = xxh.xxh64(bytes, digest)
+    in_seventh_format += Int(bytes[0] == 0xcb)
+  }
+
+  expect in_seventh_format == 174
+  expect digest == 11533586610380606887
 }

@@ -163,3 +163,33 @@ test "a double booking that doesn't move adds nothing to a delay" {
 
   expect_only_the_first_is_corrected(lines, 3, 7)
 }
+
+// A first task, and 200 groups that each have all three kinds of tie and start where it ends.
+fn many_groups(start: Int, duration: Int, hours: Str) -> Text {
+  var text = "t0 {start} {duration} crew:ana\n{hours}"
+  for n in 1..=200 {
+    at = start + duration + 50 * (n - 1)
+    text.add("go{n} {at} 0 crew:ana with:eva{n}\nlog{n} {at} 0 crew:ana after:go{n}\n")
+    text.add("eva{n} {at} 30 crew:ana after:t{n - 1}\nt{n} {at + 30} 20 crew:bo after:set{n}\n")
+    text.add("ready{n} {at + 30} 0 crew:cy after:eva{n}\nset{n} {at + 30} 0 crew:cy\n")
+    text.add("meal{n} {n} 1 crew:di\nbrief{n} {n} 1 crew:di\nphoto{n} {n} 0 with:brief{n}\n")
+  }
+
+  text
+}
+
+test "a delay through 200 groups takes 12 bytes, and a longer task costs no correction" {
+  hours = each("", "day 0 100000 opens:ana opens:cy\n")
+  (early, late) = (many_groups(0, 30, hours), many_groups(10, 30, hours))
+  expect delta.diff(early, late).size == 12 and delta.diff(late, early).size == 12
+
+  longer = many_groups(0, 45, hours)
+  expect corrections_in(early, longer) == 0 and corrections_in(longer, early) == 0
+}
+
+test "markers that are added to a pushed task cost no correction" {
+  bare = "prep 0 30 crew:ana\neva 30 60 crew:ana\n"
+  marked = "prep 0 45 crew:ana\neva 45 60 crew:ana\n"
+    + "log 45 0 crew:ana after:go\ngo 45 0 crew:ana with:eva\n"
+  expect corrections_in(bare, marked) == 0 and corrections_in(marked, bare) == 0
+}

@@ -86,6 +86,29 @@ def on_the_clock(delay):
     return rows
 
 
+def with_ties(delay):
+    """Groups of a task, its start markers, two tied milestones and a task that follows those."""
+    rows = [(delay, f"t0 {delay} 20\n")]
+    for n in range(1, COUNT // 6 + 1):
+        start, end = 50 * n - 30 + delay, 50 * n + delay
+        rows += [
+            (start, f"log{n} {start} 0 crew:ana after:go{n}\n"),
+            (start, f"go{n} {start} 0 crew:ana with:eva{n}\n"),
+            (start, f"eva{n} {start} 30 crew:ana after:t{n - 1}\n"),
+            (end, f"t{n} {end} 20 crew:bo after:set{n}\n"),
+            (end, f"ready{n} {end} 0 crew:cy after:eva{n}\n"),
+            (end, f"set{n} {end} 0 crew:cy\n"),
+        ]
+    return rows
+
+
+def in_one_knot(delay):
+    """Every milestone follows the next one in the list, and the last marks a task's start."""
+    start = delay + 20
+    rows = [(start, f"m{n} {start} 0 crew:di with:m{n + 1}\n") for n in range(COUNT)]
+    return with_ties(delay)[:19] + rows + [(start, f"m{COUNT} {start} 9 crew:di after:t0\n")]
+
+
 def timed(*arguments):
     began = time.monotonic()
     subprocess.run([os.environ["PROGRAM"], *arguments], check=True, timeout=60)
@@ -119,6 +142,8 @@ send("one added, one removed", planned, schedule(tasks[:30] + [repair] + tasks[3
 send("one delay, listed by start", sorted(planned), sorted(delayed), 16)
 send("one delay", planned, delayed, 16)
 send("one delay, in clock times", on_the_clock(0), on_the_clock(500), 16)
+send("one delay, with tied milestones", with_ties(0), with_ties(10), 12)
+send("one delay, in one knot", in_one_knot(0), in_one_knot(10), 12)
 send("one delay, with nights and passes", with_windows(0), with_windows(50_000), 16)
 send("one delay, past short passes", with_short_passes(0), with_short_passes(1), 16)
 send("one delay, with windows that never agree", with_rival_windows(0), with_rival_windows(1), 16)
