@@ -1,32 +1,28 @@
 # Notes
 
 ## Open questions about the spec
-- **Which format does a plan with clock times get?** The ticket names none, but earlier builds can't
-  read such a plan, so by rule 6 its patch can't have a format byte that they know. It gets a new
-  one, and `diff --first-format` exits with 1, as it does for windows.
-- **Will planners write days with fewer than three digits?** It's assumed that few will. `100/08:00`
-  doesn't show whether days are padded, so each task that's pulled from there to `99/08:00` costs
-  about 4 bytes, and so does one from `10/08:00` to `09/08:00`. Neither costs a correction.
+None.
 
 ## Rules that must always hold
 1. The station gets exactly the new plan, even where the planners broke their own links.
 2. A task that lands where its links and windows predict needs no correction. So one delay costs one
    correction, however many tasks it moves and however many nights and passes they wait for, and an
-   unchanged plan costs none. That holds in clock times too, across midnight as well.
+   unchanged plan costs none. That holds in clock times too, across midnight as well. It holds
+   among tied milestones, however many there are, and unrelated tasks that don't move add none.
 3. Tasks are added and removed before any time is predicted, so the tasks that this pushes or pulls
    need no correction either.
 4. Circular links never cause a hang. No windows, however odd, cause one either, or keep the station
    from getting exactly the new plan.
 5. A damaged patch, or one made for another plan, never gives the station a wrong plan, or costs it
    the one it has. That holds too when a patch arrives late, or two are applied at once, even if the
-   old plan comes from a pipe or a descriptor.
+   old plan comes from a pipe or a descriptor, though not if it's a named copy.
 6. A patch works between any two builds that know its format byte, and a build reads every earlier
-   format. The predictions are a part of the format.
+   format. It refuses a later one, and keeps its plan. The predictions are a part of the format.
 7. A task is never predicted outside its windows, unless it was outside them before or the search
    finds no fit.
 8. Where every start is a clock time with a three-digit day, a revision that only moves tasks takes
    no more bytes than it does in plain numbers.
-9. Clock times cost nothing to plans that have none: they get the same patches as before, as fast.
+9. Clock times cost nothing, in bytes or in time, to plans that have none.
 
 ## Other rules
 ### Plans
@@ -49,6 +45,9 @@
 - A task that moves is expected to keep its way of writing its start: as a plain number, or as a
   clock time whose day is padded as it was, until it leaves days 0 to 999 and is a plain number. Any
   other way is an edit, of about 4 bytes.
+- Planners seldom write days with fewer than three digits. `100/08:00` doesn't show whether days are
+  padded, so each task that's pulled from there to `99/08:00` costs about 4 bytes, and so does one
+  from `10/08:00` to `09/08:00`. Neither costs a correction.
 - If a corrected task's new start is a clock time, `explain` gives both of its times as clock times,
   with three digits for the day. A prediction before `000/00:00` or after `999/23:59` is a plain
   number.
@@ -110,11 +109,11 @@
   that saves corrections, or costs none and no task was edited.
 - If either plan has a clock time, the patch is in the fourth, fifth, sixth or eighth format. These
   predict as the first three and the seventh do, and are chosen in the same way.
-  `diff --first-format` then exits with 1.
+  `diff --first-format` then exits with 1, since the earlier builds can't read such a plan.
 - The seventh format, or the eighth if either plan has a clock time, is only used if it saves
   corrections. It's only tried if either plan has a milestone, or the old one gives a crew member
   two tasks with the same start and duration. Tied tasks always keep their old order in it.
-- Stations are upgraded first. One that isn't refuses a patch in a later format, and keeps its plan.
+- Stations are upgraded first.
 - Patches aren't proof against forgery. Anyone who has the old plan can make one, and a damaged one
   has about 1 chance in 4 billion of passing its check.
 - A patch that would give two tasks one name is refused as damaged.

@@ -104,6 +104,7 @@ format is at the top of src/patch.stet.
 | One task added and one removed | 999,944 | 63 bytes | 1.9 s | 0.8 s |
 | One delay in a circle of all the tasks | 1,000,000 | 15 bytes | 1.7 s | 0.4 s |
 | One delay, with a stray link to a late task | 999,961 | 16 bytes | 3.0 s | 1.1 s |
+| One delay, among tied milestones | 999,997 | 12 bytes | 2.1 s | 0.5 s |
 | One delay, with nights and 10,000 passes | 1,000,000 | 14 bytes | 1.8 s | 0.6 s |
 | One delay, and every task makes 100 jumps | 1,000,001 | 11 bytes | 13 s | 6.0 s |
 | Every start and line shuffled | 1,000,000 | 10 MB | 8.8 s | 2.2 s |
@@ -148,7 +149,9 @@ openings are indexed, but each search looks at all of a window's recurring ones.
   the order of a crew member's tasks, and which tasks were outside their windows.
 - Circles are more common than they look, and what a revision costs in one is only tested. One stray
   link can put most of a plan in a circle. A crew member's order counts as links too, so two
-  milestones at the start of a task can make a circle where the written links have none.
+  milestones at the start of a task can make a circle where the written links have none. In the
+  seventh and eighth formats, such a circle's longest task is given all the links into it, and the
+  others only follow that one. The proofs take those links as given too.
 - The proofs count corrections, and not bytes. Packing a patch into bits, and its size, are only
   tested.
 - Apart from the rule on decoding, none rules out a crash, and none limits memory.
@@ -163,15 +166,18 @@ openings are indexed, but each search looks at all of a window's recurring ones.
 - Any pair of valid plans gets a patch, including ones with broken, circular and dangling links, odd
   windows, or odd names and spacing. An unchanged plan costs no correction.
 - This build applies each format's first patches, and makes the same ones, for some recorded
-  revisions and, in the first three formats, a thousand drawn ones (src/builds.tests).
+  revisions and, in the first three formats and the seventh, a thousand drawn ones
+  (src/builds.tests). Those keep their earlier patch unless the seventh format saves corrections.
 - Against separate, plain planners: moving one task costs one correction, with broken links and any
   of the three habits, and at most one more for each simple circle that it disturbs. With planners
   who push and pull and break no link, what's moved by added, removed, resized, relinked or
   reordered tasks costs none. Without circles, both hold with nights and passes too. So does the
   first with windows that run out or never agree, and when the task that moves is an opening.
 - With stray links, moving one task costs at most one more correction for each task that starts
-  before its leader. Milestones add none to a delay, if they mark a task's start or their links give
-  their order.
+  before its leader. Milestones add none to a delay or a pull, if they mark a task's start, follow
+  such a marker, or have their order from their links or their lines. One that's listed after a
+  start marker which it doesn't follow can cost a correction. Tasks that tie elsewhere in the plan
+  and don't move add none.
 - One delay costs one correction in clock times too, across midnight and among plain numbers. With
   three-digit days, a revision that only moves tasks takes as many bytes as in plain numbers, even
   if comments end up under other tasks.
@@ -185,5 +191,5 @@ openings are indexed, but each search looks at all of a window's recurring ones.
 - Two runs that save over one plan end as if they had taken turns. Another program's change in the
   instant before a save can still be lost.
 - A late patch is refused, whether the old plan is named as the file to save, or comes from a pipe
-  or a descriptor.
+  or a descriptor. So is an empty new plan from a pipe.
 - The sizes of patches, on plans of 200,000 tasks.
