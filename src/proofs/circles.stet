@@ -72,9 +72,7 @@ proof fn waits_for_the_root(
 
   tasks = List<Size>.filled_by(leaders.size, one => one)
   group = tasks.filter(one => graph.waits_for(one, root))
-  prove every one in 0..leaders.size { group.has(one) == graph.waits_for(one, root) } by {
-    prove tasks[one] == one
-  }
+  prove every one in 0..leaders.size { group.has(one) == graph.waits_for(one, root) }
 
   prove every one in group {
     every other in followers[one] { group.has(other) }
