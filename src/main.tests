@@ -42,17 +42,49 @@ test "explain names the cause" with scenarios {
   })
 }
 
+// Vent's link to seal closes two circles.
+fn venting(start: Int) -> Text {
+  "vent {start} 10 after:seal\npurge {start + 10} 5 after:vent\ncheck {start + 10} 5 after:vent\n"
+    + "seal {start + 15} 5 after:purge after:check\n"
+}
+
 test "--first-format makes a patch for the first builds, at the cost of corrections"
     with scenarios {
+  (option, byte, explanation) = each(
+    ("", 0xc6, "corrected vent to 7, predicted 0\n4 tasks moved, 1 correction, 12 bytes\n"),
+    (
+      "--first-format",
+      0xc5,
+      "corrected purge to 17, predicted 10\ncorrected check to 17, predicted 10\n"
+        + "4 tasks moved, 2 corrections, 13 bytes\n",
+    ),
+  )
+
   with_tool(() => {
-    write_file("old", "a 0 10 after:d\nb 10 5 after:a\nc 10 5 after:a\nd 15 5 after:b after:c\n")
-    write_file("new", "a 7 10 after:d\nb 17 5 after:a\nc 17 5 after:a\nd 22 5 after:b after:c\n")
-    (option, format, count) =
-      each(("", 0xc6, "1 correction"), ("--first-format", 0xc5, "2 corrections"))
+    write_file("old", venting(0))
+    write_file("new", venting(7))
     expect run_command("diff old new -o patch {option}") == CommandResult {}
-    expect read_file_bytes("patch") is some(bytes) and bytes[0] == format
-    expect run_command("explain old patch").stdout.contains(count)
+    expect read_file_bytes("patch") is some(bytes) and bytes[0] == byte
+    expect run_command("explain old patch") == CommandResult { stdout: explanation }
     expect run_command("apply old patch").stdout == read_file("new")
+  })
+}
+
+test "a removed task and an added one cost no correction" with scenarios {
+  with_tool(() => {
+    before = "wake 0 10 crew:ana\njog 10 20 crew:ana\neat 30 15 crew:ana\ncall 45 5 after:eat\n"
+    after = "wake 0 10 crew:ana\neat 10 15 crew:ana\ncall 25 5 after:eat\nlog 30 5 after:call\n"
+    write_file("old", before)
+    write_file("new", after)
+    expect run_command("diff old new -o patch") == CommandResult {}
+    expect run_command("explain old patch") == CommandResult {
+      stdout: "removed jog\nadded log\n2 tasks moved, 0 corrections, 32 bytes\n",
+    }
+
+    expect run_command("apply new patch")
+      == failed(1, "patch: the patch was made for another plan, or is damaged")
+    expect run_command("diff old new -o old") == failed(2, "--out would overwrite an input")
+    expect read_file("old") == before
   })
 }
 
