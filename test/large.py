@@ -1,6 +1,6 @@
 #!/usr/bin/env python3
 """Sends revisions of a plan of 200,000 tasks through the built program, and checks each patch's
-size. An argument gives another number of tasks."""
+format and size. An argument gives another number of tasks."""
 import bisect
 import os
 import random
@@ -9,6 +9,7 @@ import sys
 import time
 
 COUNT = int(sys.argv[1]) if len(sys.argv) > 1 else 200_000
+FIRST, SECOND, THIRD, FOURTH, SEVENTH = 0xC5, 0xC6, 0xC7, 0xC8, 0xCB
 rng = random.Random(1)
 
 
@@ -115,7 +116,7 @@ def timed(*arguments):
     return f"{arguments[0]} {1000 * (time.monotonic() - began):.0f} ms"
 
 
-def send(title, old, new, max_bytes):
+def send(title, old, new, format_byte, max_bytes):
     for name, rows in ("old", old), ("new", new):
         with open(name, "w") as file:
             file.writelines(line for _, line in rows)
@@ -125,6 +126,8 @@ def send(title, old, new, max_bytes):
     subprocess.run(["cmp", "new", "got"], check=True)
     size = os.path.getsize("patch")
     print(f"{title}: {len(set(new) - set(old))} lines changed, {size} bytes, {sent}, {received}")
+    with open("patch", "rb") as file:
+        assert file.read(1)[0] == format_byte, f"expected the format {format_byte:#x}"
     assert size <= max_bytes, f"expected at most {max_bytes} bytes"
 
 
@@ -135,15 +138,19 @@ repair = ("repair", 900, ["task-25"], "crew-3")
 scattered = [(0, line.replace(f" {at} ", f" {rng.randrange(10**6)} ", 1)) for at, line in planned]
 rng.shuffle(scattered)
 
-send("unrelated starts and order", planned, scattered, 16 * COUNT)
-send("one circle", circle(0), circle(7), 20)
-send("one stray link", with_stray_link(planned), with_stray_link(delayed), 20)
-send("one added, one removed", planned, schedule(tasks[:30] + [repair] + tasks[31:]), 80)
-send("one delay, listed by start", sorted(planned), sorted(delayed), 16)
-send("one delay", planned, delayed, 16)
-send("one delay, in clock times", on_the_clock(0), on_the_clock(500), 16)
-send("one delay, with tied milestones", with_ties(0), with_ties(10), 12)
-send("one delay, in one knot", in_one_knot(0), in_one_knot(10), 12)
-send("one delay, with nights and passes", with_windows(0), with_windows(50_000), 16)
-send("one delay, past short passes", with_short_passes(0), with_short_passes(1), 16)
-send("one delay, with windows that never agree", with_rival_windows(0), with_rival_windows(1), 16)
+send("unrelated starts and order", planned, scattered, FIRST, 16 * COUNT)
+send("one circle", circle(0), circle(7), FIRST, 20)
+send("one stray link", with_stray_link(planned), with_stray_link(delayed), SECOND, 20)
+send("one added, one removed", planned, schedule(tasks[:30] + [repair] + tasks[31:]), FIRST, 80)
+send("one delay, listed by start", sorted(planned), sorted(delayed), FIRST, 16)
+send("one delay", planned, delayed, FIRST, 16)
+send("one delay, in clock times", on_the_clock(0), on_the_clock(500), FOURTH, 16)
+send("one delay, with nights and passes", with_windows(0), with_windows(50_000), THIRD, 16)
+send("one delay, past short passes", with_short_passes(0), with_short_passes(1), THIRD, 16)
+send("one delay, with rival windows", with_rival_windows(0), with_rival_windows(1), THIRD, 16)
+
+# The first format can push these ties along, but it takes the seventh to pull them back.
+send("one delay, with tied milestones", with_ties(0), with_ties(10), FIRST, 12)
+send("one pull, with tied milestones", with_ties(10), with_ties(0), SEVENTH, 12)
+send("one delay, in one knot", in_one_knot(0), in_one_knot(10), FIRST, 12)
+send("one pull, in one knot", in_one_knot(10), in_one_knot(0), SEVENTH, 12)
