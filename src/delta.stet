@@ -1,12 +1,14 @@
 // Makes a patch from two plans, and applies it to the first.
 import xxh
+import ./formats { Format }
 import ./lines { Order }
 import ./patch { Patch }
 import ./plan { BadLine, Catalog, Task, Time }
 import ./roster { Draft, Edits }
-import ./timing { Format, Surprises }
+import ./timing { Surprises }
 
-pub type BadPlan = old_plan(BadLine) | new_plan(BadLine) | needs_third_format | needs_clock_format
+// The last two mean that a plan has something that the newest format allowed can't carry.
+pub type BadPlan = old_plan(BadLine) | new_plan(BadLine) | has_windows | has_clock_times
 
 pub table Refusal | message: Str {
   not_a_patch     | "this isn't a patch"
@@ -15,8 +17,9 @@ pub table Refusal | message: Str {
 }
 
 // Returns the patch that turns the first plan into the second, in no later format than the
-// `newest`, if that's given. The formats for clock times count as later than any that it names.
-pub fn diff(old_text: [u8], new_text: [u8], newest: Format? = none) -> List<u8> fails BadPlan {
+// `newest`, which has to be able to carry them.
+pub fn diff(old_text: [u8], new_text: [u8], newest: Format = formats.latest) -> List<u8>
+    fails BadPlan {
   claim terminates
   claim if succeeds { rebuilds(old_text, result, new_text) }
   claim if succeeds { result == compare(old_text, new_text, newest).encode() }
@@ -32,7 +35,7 @@ fn rebuilds(old_text: [u8], bytes: [u8], new_text: [u8]) -> Bool {
   rebuilt == new_text
 }
 
-fn compare(old_text: [u8], new_text: [u8], newest: Format? = none) -> Patch fails BadPlan {
+fn compare(old_text: [u8], new_text: [u8], newest: Format = formats.latest) -> Patch fails BadPlan {
   // The patch has just the surprises that were found, so the claims of `find` are true of it.
   claim if succeeds {
     last Surprises.find returned found and result.surprises == found
@@ -41,13 +44,14 @@ fn compare(old_text: [u8], new_text: [u8], newest: Format? = none) -> Patch fail
   var catalog = Catalog.new()
   before = catalog.read_plan(old_text) catch line { fail BadPlan.old_plan(line) }
   after = catalog.read_plan(new_text) catch line { fail BadPlan.new_plan(line) }
-  predictions = newest else :seventh
-  if not predictions.can_carry(catalog) { fail BadPlan.needs_third_format }
-  if newest is not none and catalog.mentions_clock_times { fail BadPlan.needs_clock_format }
+  if catalog.mentions_windows and not newest.carries_windows { fail BadPlan.has_windows }
+  if catalog.mentions_clock_times and not newest.carries_clock_times {
+    fail BadPlan.has_clock_times
+  }
 
   edits = Edits.between(catalog, before, after)
   texts = edits.texts(before) else panic("edits fit the plan that they came from")
-  draft = edits.draft(edit catalog, before.tasks, texts) else {
+  draft = edits.draft(edit catalog, before.tasks, texts, catalog.mentions_clock_times) else {
     panic("edits fit the plan that they came from")
   }
 
@@ -61,7 +65,7 @@ fn compare(old_text: [u8], new_text: [u8], newest: Format? = none) -> Patch fail
     old_check: u32.wrap(old_hash),
     new_check: new_check(old_hash, new_text),
     edits,
-    surprises: Surprises.find(predictions, catalog, before.tasks, draft, starts),
+    surprises: Surprises.find(newest, catalog, before.tasks, draft, starts),
     lines: Order.find(catalog, draft.tasks, starts, order),
   }
 }
@@ -95,8 +99,9 @@ pub fn apply_and_inspect(old_text: [u8], bytes: [u8], inspect: fn(Catalog, Revis
   var catalog = Catalog.new()
   before = catalog.read_plan(old_text) catch _ { fail Refusal.wrong_plan }
   texts = changes.edits.texts(before) else fail Refusal.damaged
-  draft = changes.edits.draft(edit catalog, before.tasks, texts) else fail Refusal.damaged
-  if catalog.mentions_clock_times and not changes.edits.has_clock_times { fail Refusal.damaged }
+  format = changes.surprises.format
+  draft = changes.edits.draft(edit catalog, before.tasks, texts, format.carries_clock_times)
+    else fail Refusal.damaged
   starts = changes.surprises.starts(catalog, before.tasks, draft) else fail Refusal.damaged
   order = changes.lines.arrange(catalog, draft.tasks, starts) else fail Refusal.damaged
 

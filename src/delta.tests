@@ -98,14 +98,14 @@ test "the starts can change in any way at all" (before: Sketch, starts: List<Sta
 
 test "a plan that hasn't changed needs nothing, however tangled its links" (sketch: Sketch) {
   changes = compare(sketch.text(), sketch.text())
-  format: Format = if ["opens:", "during:"].any(word => sketch.text().contains(word)) {
-    :third
+  has_windows = ["opens:", "during:"].any(word => sketch.text().contains(word))
+  format: Format = if sketch.text().contains("/") {
+    if has_windows { :sixth } else { :fourth }
   } else {
-    :first
+    if has_windows { :third } else { :first }
   }
 
-  has_clock_times = sketch.text().contains("/")
-  expect changes.edits == Edits { has_clock_times } and changes.surprises == Surprises { format }
+  expect changes.edits == Edits {} and changes.surprises == Surprises { format }
   expect changes.encode().size == 11
 }
 
@@ -200,14 +200,15 @@ test "a patch has the third format if either plan has a word about windows" {
 
   // The earlier formats are neither made nor accepted.
   format = each(Format.first, :second)
-  expect diff(old_text, new_text, format) fails :needs_third_format
+  expect diff(old_text, new_text, format) fails :has_windows
   relabeled = Patch { ..changes, surprises: Surprises { ..changes.surprises, format } }
   expect apply(old_text, relabeled.encode()) fails :damaged
 }
 
 // The builds that know the first three formats can't read a clock time.
 test "a patch has a later format if either plan has a clock time" {
-  (plain, byte) = each((monday, 0xc8), (monday + "day 0 9 opens:ana\n", 0xca))
+  (plain, byte, format) =
+    each((monday, 0xc8, Format.first), (monday + "day 0 9 opens:ana\n", 0xca, Format.third))
   clocked = plain + "call 045/08:55 9\n"
   (old_text, new_text) = each((plain, clocked), (clocked, plain), (clocked, clocked))
   changes = compare(old_text, new_text)
@@ -215,8 +216,8 @@ test "a patch has a later format if either plan has a clock time" {
   expect apply(old_text, changes.encode()) == new_text.bytes
 
   // The earlier formats are neither made nor accepted.
-  expect diff(old_text, new_text, :third) fails :needs_clock_format
-  relabeled = Patch { ..changes, edits: Edits { ..changes.edits, has_clock_times: false } }
+  expect diff(old_text, new_text, :third) fails :has_clock_times
+  relabeled = Patch { ..changes, surprises: Surprises { ..changes.surprises, format } }
   expect apply(old_text, relabeled.encode()) fails :damaged
 }
 
@@ -559,7 +560,6 @@ type Tampering =
   | add(Cut)
   | reorder_queue(Few, Shift)
   | format(Format)
-  | clock_times(Bool)
   | habit(forecast.Habit)
   | correct(Few, Amount)
   | sort(lines.Sorting)
@@ -594,7 +594,6 @@ fn tamper(edit changes: Patch, tampering: Tampering) {
       surprises.queues.push(QueueChange { member, moves: list })
     }
     :format(format) => surprises.format = format
-    :clock_times(has_any) => edits.has_clock_times = has_any
     :habit(habit) => surprises.habit = habit
     :correct(task, size) => {
       amount: Int = match size {
@@ -615,8 +614,9 @@ fn spelled_out(old_text: Str, changes: Patch) -> List<u8>? {
   var catalog = Catalog.new()
   before = catalog.read_plan(old_text) catch _ { panic("a sketch is a valid plan") }
   texts = try changes.edits.texts(before)
-  draft = try changes.edits.draft(edit catalog, before.tasks, texts)
-  if catalog.mentions_clock_times and not changes.edits.has_clock_times { return none }
+  carries_clock_times = changes.surprises.format.carries_clock_times
+  draft = try changes.edits.draft(edit catalog, before.tasks, texts, carries_clock_times)
+  if catalog.mentions_clock_times and not carries_clock_times { return none }
   starts = try changes.surprises.starts(catalog, before.tasks, draft)
   order = try changes.lines.arrange(catalog, draft.tasks, starts)
   expect Set.of(order.map(task => draft.tasks[task].name)).size == order.size

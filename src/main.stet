@@ -5,8 +5,8 @@ import file_details
 import io
 import system
 import ./delta { Refusal }
+import ./formats { Format }
 import ./report
-import ./timing { Format }
 
 // The only way that a file changes is that it's replaced whole.
 claim never uses files except [files.read, write, revise, bring_up_to_date]
@@ -175,15 +175,15 @@ fn run_diff(command: Diff) {
     fail cannot_start("{command.new_plan.text()}: the new plan is empty")
   }
 
-  newest: Format? = if command.first_format { :first } else { none }
+  newest: Format = if command.first_format { :first } else { formats.latest }
   patch = delta.diff(old_text, new_text, newest) catch e {
     (file, line) = match e {
       :old_plan(line) => (command.old_plan.text(), line)
       :new_plan(line) => (command.new_plan.text(), line)
-      :needs_third_format => {
+      :has_windows => {
         fail Failure { trouble: :bad_input, message: "the first format can't carry windows" }
       }
-      :needs_clock_format => {
+      :has_clock_times => {
         fail Failure { trouble: :bad_input, message: "the first format can't carry clock times" }
       }
     }

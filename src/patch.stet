@@ -1,8 +1,6 @@
 // A patch's contents, and its bytes. Numbers are in the codes of codes.stet.
 //
-//     8 bits       the format, 0xc5, 0xc6 or 0xc7, which differ only in their predictions, or
-//                  0xc8, 0xc9 or 0xca, which are the same three for plans with clock times, or
-//                  0xcb, which has other predictions again, or 0xcc, which is that with clock times
+//     8 bits       the format's byte, as formats.stet lists them
 //     32 bits      the old plan's check
 //     32 bits      the new plan's check
 //     preamble     a bit, and a splice if it's 1
@@ -18,43 +16,26 @@
 // number that were skipped to reach it. A splice is: front, back, bytes. Moves are a list of:
 // target, signed distance to the source, count - 1. Zeros fill the last byte.
 //
-// The checks and the predictions are a part of the format too, and builds.tests pins them all.
+// Every format has this layout. The checks and the predictions are a part of a format too, and
+// builds.tests pins them all.
 import ./codes { Malformed, Reader, Writer }
 import ./forecast { Habit }
+import ./formats { Format }
 import ./lines { Order, Sorting }
 import ./moves { Move }
 import ./roster { Edits, Rewording, Splice }
-import ./timing { Format, QueueChange, Surprises }
+import ./timing { QueueChange, Surprises }
 import ./walk { Correction }
-
-table byte_of(format: Format, has_clock_times: Bool) -> u8 {
-  :first   | false => 0xc5
-  :second  | false => 0xc6
-  :third   | false => 0xc7
-  :first   | true  => 0xc8
-  :second  | true  => 0xc9
-  :third   | true  => 0xca
-  :seventh | false => 0xcb
-  :seventh | true  => 0xcc
-}
-
-fn format_of(byte: u8) -> (Format, Bool)? {
-  for format in Format.all {
-    for has_clock_times in [false, true] {
-      if byte_of(format, has_clock_times) == byte { return (format, has_clock_times) }
-    }
-  }
-
-  none
-}
 
 pub data Patch { old_check: u32, new_check: u32, edits: Edits, surprises: Surprises, lines: Order }
 
-pub fn is_patch(input: [u8]) -> Bool { input.first() is some(byte) and format_of(byte) is not none }
+pub fn is_patch(input: [u8]) -> Bool {
+  input.first() is some(byte) and Format.of_byte(byte) is not none
+}
 
 pub fn Patch.encode(self) -> List<u8> {
   var out = Writer.new()
-  out.field(byte_of(@surprises.format, @edits.has_clock_times), 8)
+  out.field(@surprises.format.byte, 8)
   out.field(@old_check, 32)
   out.field(@new_check, 32)
   write_edits(edit out, @edits)
@@ -69,11 +50,11 @@ pub fn decode(bytes: [u8]) -> Patch fails Malformed {
   claim terminates
 
   var input = Reader.new(bytes)
-  (format, has_clock_times) = format_of(u8(input.field(8))) else fail Malformed {}
+  format = Format.of_byte(u8(input.field(8))) else fail Malformed {}
   patch = Patch {
     old_check: u32(input.field(32)),
     new_check: u32(input.field(32)),
-    edits: read_edits(edit input, has_clock_times),
+    edits: read_edits(edit input),
     surprises: read_surprises(edit input, format),
     lines: read_order(edit input),
   }
@@ -102,8 +83,8 @@ fn write_edits(edit out: Writer, edits: Edits) {
 }
 
 // Here and below, every item takes at least a bit, so a false size soon runs out of input.
-fn read_edits(edit input: Reader, has_clock_times: Bool) -> Edits {
-  var edits = Edits { has_clock_times }
+fn read_edits(edit input: Reader) -> Edits {
+  var edits = Edits {}
   if input.field(1) == 1 { edits.preamble = read_splice(edit input) }
 
   var next: Size = 0

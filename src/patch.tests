@@ -43,7 +43,6 @@ test "the format, worked by hand" {
 test "a patch is read back as it was written" {
   var patch = each(empty(), with_every_part())
   patch.surprises.format = each(Format.all)
-  patch.edits.has_clock_times = each(false, true)
   expect decode(patch.encode()) == patch
 }
 
@@ -55,7 +54,7 @@ test "a patch that's cut short anywhere, or too long, is refused" {
 
 test "a list that claims to be huge is refused at once" {
   var out = Writer.new()
-  out.field(byte_of(:first, false), 8)
+  out.field(Format.first.byte, 8)
   out.field(0, 64)
   out.field(0, 1)
   out.size(1 << 55)

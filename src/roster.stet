@@ -31,7 +31,6 @@ pub data Rewording { task: Size, splice: Splice }
 
 // A task is known here by its position in the old plan, and both lists of them are rising.
 pub data Edits {
-  has_clock_times: Bool = false,  // Whether either plan has one.
   preamble: Splice? = none,
   removed: List<Size> = [],
   reworded: List<Rewording> = [],
@@ -46,7 +45,7 @@ fn wording(task: Task) -> List<u8> {
 
 // Tasks are matched by name, so a task that's renamed is removed and added.
 pub fn Edits.between(catalog: Catalog, before: Plan, after: Plan) -> Edits {
-  var edits = Edits { has_clock_times: catalog.mentions_clock_times }
+  var edits = Edits {}
   if before.preamble != after.preamble {
     edits.preamble = Splice.between(before.preamble, after.preamble)
   }
@@ -121,12 +120,14 @@ fn name_in(text: [u8]) -> List<u8>? {
 // old order, and `origins` has their positions in the old plan. The added ones follow.
 pub data Draft { tasks: List<Task>, origins: List<Size> }
 
-// Only the edited tasks are read again. Returns none if the edits don't fit the plan.
+// Only the edited tasks are read again. Their wordings only give a notation in a patch that
+// `carries_clock_times`. Returns none if the edits don't fit the plan.
 pub fn Edits.draft(
   self,
   edit catalog: Catalog,
   take before: [Task],
   take texts: read Texts,
+  carries_clock_times: Bool,
 ) -> Draft? {
   from before, texts
 
@@ -141,7 +142,8 @@ pub fn Edits.draft(
 
     draft.origins.push(origin)
     if @reworded.get(rewordings)?.task == origin {
-      draft.tasks.push(try @read_edited(edit catalog, texts.reworded[rewordings]))
+      text = texts.reworded[rewordings]
+      draft.tasks.push(try read_edited(edit catalog, text, carries_clock_times))
       rewordings += 1
     } else {
       draft.tasks.push(task)
@@ -149,7 +151,10 @@ pub fn Edits.draft(
   }
 
   if removals < @removed.size or rewordings < @reworded.size { return none }
-  for text in texts.added { draft.tasks.push(try @read_edited(edit catalog, text)) }
+  for text in texts.added {
+    draft.tasks.push(try read_edited(edit catalog, text, carries_clock_times))
+  }
+
   if has_repeated_name(catalog, draft.tasks) { return none }
   draft
 }
@@ -165,11 +170,11 @@ fn has_repeated_name(catalog: Catalog, tasks: [Task]) -> Bool {
 }
 
 // In the formats without clock times, a wording's start means nothing.
-fn Edits.read_edited(self, edit catalog: Catalog, take text: [u8]) -> Task? {
+fn read_edited(edit catalog: Catalog, take text: [u8], carries_clock_times: Bool) -> Task? {
   from text
 
   var task = try read_wording(edit catalog, text)
-  if @has_clock_times { task.notation = try Notation.all.get(task.start) }
+  if carries_clock_times { task.notation = try Notation.all.get(task.start) }
   task
 }
 

@@ -8,11 +8,11 @@ fn edits_to(revised: Str) -> Edits {
 }
 
 // The text of the draft, with its notation's number for every start.
-fn drafted(edits: Edits) -> Text? {
+fn drafted(edits: Edits, carries_clock_times: Bool = false) -> Text? {
   var catalog = Catalog.new()
   before = catalog.read_plan(morning)
   texts = try edits.texts(before)
-  draft = try edits.draft(edit catalog, before.tasks, texts)
+  draft = try edits.draft(edit catalog, before.tasks, texts, carries_clock_times)
   concat([texts.preamble, draft.tasks.flat_map(task => wording(task))]).utf8_lossy()
 }
 
@@ -52,7 +52,8 @@ test "a change of notation takes one byte of text" {
   edits = edits_to(morning.replace("wash 10", "wash 000/00:10") + "run 1/00:00 9\n")
   expect edits.reworded
     == [Rewording { task: 1, splice: Splice { front: 5, back: 14, middle: "3" } }]
-  expect drafted(edits) == "# day 1\nwake 0 10\nwash 3 5 after:wake\neat 0 20 after:wash\nrun 1 9\n"
+  expect drafted(edits, carries_clock_times: true)
+    == "# day 1\nwake 0 10\nwash 3 5 after:wake\neat 0 20 after:wash\nrun 1 9\n"
 }
 
 test "the draft has the kept tasks in their old order, and then the added ones" {
@@ -72,14 +73,18 @@ test "edits that don't fit the plan are refused" {
     Edits { removed: [1], reworded: [Rewording { task: 1, splice: replacing("a 0 1") }] },
     Edits { added: [replacing("")] },
     Edits { added: [replacing("no task")] },
-    Edits { has_clock_times: true, added: [replacing("a 4 1")] },
-    Edits { has_clock_times: true, added: [replacing("a -1 1")] },
     Edits { added: [replacing("a 0 1\nb 0 1\n")] },
     Edits { added: [replacing("wake 0 1\n")] },
     Edits { added: [replacing("a 0 1\n"), replacing("a 0 2\n")] },
     Edits { reworded: [Rewording { task: 0, splice: replacing("eat 0 1\n") }] },
   )
   expect drafted(edits) is none
+}
+
+test "a wording with no such notation is refused, in a patch that carries clock times" {
+  edits = Edits { added: [replacing(each("a 4 1", "a -1 1"))] }
+  expect drafted(edits, carries_clock_times: true) is none
+  expect drafted(edits, carries_clock_times: false) is not none
 }
 
 const long_task = "a 0 1 #" + "x".repeat(40_000) + "\n"

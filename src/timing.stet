@@ -1,6 +1,7 @@
 // Works out the new plan's starts from the old plan and the surprises. Sender and receiver take the
 // same walk, so they make the same predictions. A task is known here by its position in the draft.
 import ./forecast { Habit, Past }
+import ./formats { Format, Predictor, TieOrder }
 import ./hours { Hours }
 import ./links { Crew, Graph, Overlaps, Queues }
 import ./moves { Move, has_no_repeats }
@@ -11,34 +12,37 @@ import ./walk { Correction, Walk }
 // A crew member does their tasks in another order, or has a new one that isn't their last.
 pub data QueueChange { member: Size, moves: List<Move> }
 
-// The predictions are a part of a patch's format. In the first, a crew member's tasks that tie keep
-// the order of their lines, and a circle is cut wherever the walk happens to close it. In the
-// second, ties follow their links, no task waits for a milestone that marks its start, and a circle
-// is cut at its links to tasks that started later. The third adds windows to the second. The
-// fourth to the sixth are those three with clock times. The seventh adds ties.stet to the third.
-pub type Format = first | second | third | seventh
+fn list_order(tasks: [Task]) -> List<Size> { List<Size>.filled_by(tasks.size, task => task) }
 
-pub fn Format.can_carry(self, catalog: Catalog) -> Bool {
-  self is :third | :seventh or not catalog.mentions_windows
-}
+// With these, sorting a queue leaves its ties in the order that they have.
+fn equal_ranks(tasks: [Task]) -> List<Size> { List<Size>.filled(tasks.size, 0) }
 
-// Returns the ranks that settle ties in a queue. The `order` gives the one that the tasks have so
-// far. The seventh format only ranks the old plan, where that's the order of the lines.
-fn Format.ranks(
-  self,
-  catalog: Catalog,
-  tasks: [Task],
-  starts: [Time],
-  order: fn() -> List<Size>,
-) -> List<Size> {
-  match self {
-    :first => List<Size>.filled(tasks.size, 0)
-    :second | :third => links.rank_by_links(catalog, tasks, starts, order())
-    :seventh => links.rank_by_lines(catalog, tasks, starts)
+// Returns the ranks that settle ties in the old plan's queues.
+fn rank_ties(tie_order: TieOrder, catalog: Catalog, tasks: [Task], starts: [Time]) -> List<Size> {
+  match tie_order {
+    :lines_only => equal_ranks(tasks)
+    :links_first => links.rank_by_links(catalog, tasks, starts, list_order(tasks))
+    :lines_first => links.rank_by_lines(catalog, tasks, starts)
   }
 }
 
-fn list_order(tasks: [Task]) -> List<Size> { List<Size>.filled_by(tasks.size, task => task) }
+// Returns the graph that a plan is predicted by, and the overlaps that it allows. `overlaps_in`
+// gives those, and sees the links as they're written.
+fn graph_for(
+  predictor: Predictor,
+  catalog: Catalog,
+  tasks: [Task],
+  queues: Queues,
+  overlaps_in: fn(Graph) -> Overlaps,
+) -> (Graph, Overlaps) {
+  claim result.0.task_count() == tasks.size
+
+  var graph = Graph.new(catalog, tasks, queues, passes_markers: predictor.passes_markers)
+  overlaps = overlaps_in(graph)
+  graph.allow(overlaps, tasks)
+  if predictor.unties_knots { graph.untie_knots(tasks) }
+  (graph, overlaps)
+}
 
 // Both lists are rising, by member and by task.
 pub data Surprises {
@@ -50,6 +54,7 @@ pub data Surprises {
 
 // What both ends know before any surprise.
 type Baseline {
+  predictor: Predictor,
   pasts: List<Past>,   // Only the kept tasks have one.
   starts: List<Time>,  // The old starts, and 0 for each added task.
   ranks: List<Size>,   // Only the kept tasks have one.
@@ -59,13 +64,13 @@ type Baseline {
   graph: Graph?,  // The old plan's, if no task was edited. It's slow to make again.
 }
 
-fn Baseline.new(format: Format, catalog: Catalog, before: [Task], draft: Draft) -> Baseline {
+fn Baseline.new(predictor: Predictor, catalog: Catalog, before: [Task], draft: Draft) -> Baseline {
   claim result.starts.size == draft.tasks.size
   claim every queue in result.queues { has_no_repeats(queue) }
   claim if result.graph is some(graph) { graph.task_count() == draft.tasks.size }
 
   old_starts = before.map(task => task.start)
-  old_ranks = format.ranks(catalog, before, old_starts, () => list_order(before))
+  old_ranks = rank_ties(predictor.tie_order, catalog, before, old_starts)
   var old_queues = Crew.of(catalog, before).queues
   for edit queue in old_queues {
     invariant every each in old_queues { has_no_repeats(each) }
@@ -73,10 +78,8 @@ fn Baseline.new(format: Format, catalog: Catalog, before: [Task], draft: Draft) 
     links.sort_queue(edit queue, before, old_starts, old_ranks)
   }
 
-  var old_graph = Graph.new(catalog, before, old_queues, passes_markers: format != :first)
-  overlaps = old_graph.overlaps(before, old_starts)
-  old_graph.allow(overlaps, before)
-  if format == :seventh { old_graph.untie_knots(before) }
+  (old_graph, overlaps) =
+    graph_for(predictor, catalog, before, old_queues, graph => graph.overlaps(before, old_starts))
   old_hours = Hours.of(catalog, before)
   old_calendar = old_hours.calendar(old_starts)
   var hours = Hours.of(catalog, draft.tasks)
@@ -95,7 +98,16 @@ fn Baseline.new(format: Format, catalog: Catalog, before: [Task], draft: Draft) 
   starts = List<Time>.filled_by(draft.tasks.size, task => pasts.get(task)?.start else 0)
   ranks = draft.origins.map(origin => old_ranks[origin])
   if draft.origins.size == before.size and draft.tasks == before {
-    return Baseline { pasts, starts, ranks, queues: old_queues, hours, overlaps, graph: old_graph }
+    return Baseline {
+      predictor,
+      pasts,
+      starts,
+      ranks,
+      queues: old_queues,
+      hours,
+      overlaps,
+      graph: old_graph,
+    }
   }
 
   var queues = Crew.of(catalog, draft.tasks).queues
@@ -106,7 +118,7 @@ fn Baseline.new(format: Format, catalog: Catalog, before: [Task], draft: Draft) 
     links.sort_queue(edit queue[..kept], draft.tasks, starts, ranks)
   }
 
-  Baseline { pasts, starts, ranks, queues, hours, overlaps, graph: none }
+  Baseline { predictor, pasts, starts, ranks, queues, hours, overlaps, graph: none }
 }
 
 // The order that all the queues are in: the kept tasks by their old starts, and then the added
@@ -175,26 +187,18 @@ fn change_queues(edit queues: Queues, changes: [QueueChange]) -> Bool {
 }
 
 // The walk through the new plan, once those changes have been made to the queues.
-fn Baseline.walk(
-  take self,
-  format: Format,
-  catalog: Catalog,
-  draft: Draft,
-  changes: [QueueChange],
-) -> Walk {
+fn Baseline.walk(take self, catalog: Catalog, draft: Draft, changes: [QueueChange]) -> Walk {
   proved require @starts.size == draft.tasks.size
   proved require if @graph is some(graph) { graph.task_count() == draft.tasks.size }
   claim result.task_count() == draft.tasks.size
 
   if not changes.is_empty() { @graph = none }
   graph = take @graph else {
-    var made = Graph.new(catalog, draft.tasks, @queues, passes_markers: format != :first)
-    made.allow(@overlaps, draft.tasks)
-    if format == :seventh { made.untie_knots(draft.tasks) }
-    made
+    graph_for(@predictor, catalog, draft.tasks, @queues, _ => replace(edit @overlaps, Map())).0
   }
 
-  cuts = if format == :first { Set() } else { graph.backward_links(@starts[..@pasts.size]) }
+  kept_starts = @starts[..@pasts.size]
+  cuts = if @predictor.cuts_backward_links { graph.backward_links(kept_starts) } else { Set() }
   Walk.new(graph, cuts, take @hours, take @pasts, take @starts)
 }
 
@@ -221,11 +225,11 @@ pub fn Surprises.find(
 
   // If tasks only moved, and kept their order, one of them has to be corrected in any format.
   fewest = Int(earlier.queues.is_empty() and draft.tasks == before)
-  if newest != :seventh or earlier.corrections.size <= fewest { return earlier }
+  if newest.predictor != :for_ties or earlier.corrections.size <= fewest { return earlier }
   if not may_have_ties(catalog, before, draft) { return earlier }
 
   // A new link against a tie's old order only makes a knot, so there's no need to rank them again.
-  (other, _) = find_in(:seventh, catalog, before, draft, actual, keeps_ties: true)
+  (other, _) = find_in(:for_ties, catalog, before, draft, actual, keeps_ties: true)
   if other.corrections.size < earlier.corrections.size { other } else { earlier }
 }
 
@@ -249,12 +253,12 @@ fn find_up_to_third(
 
   if catalog.mentions_windows { return find_with_windows(catalog, before, draft, actual) }
 
-  (first, has_circle) = find_in(:first, catalog, before, draft, actual)
+  (first, has_circle) = find_in(:basic, catalog, before, draft, actual)
   if newest == :first or first.corrections.is_empty() { return first }
 
   // The formats differ over circles. If the links are as they were, the old plan had none either.
   if not has_circle and first.queues.is_empty() and draft.tasks == before { return first }
-  (other, _) = find_in(:second, catalog, before, draft, actual)
+  (other, _) = find_in(:for_circles, catalog, before, draft, actual)
   if other.corrections.size < first.corrections.size { other } else { first }
 }
 
@@ -264,10 +268,10 @@ fn find_up_to_third(
 fn find_with_windows(catalog: Catalog, before: [Task], draft: Draft, actual: [Time]) -> Surprises {
   require actual.size == draft.tasks.size
 
-  (ranked, _) = find_in(:third, catalog, before, draft, actual)
+  (ranked, _) = find_in(:for_circles, catalog, before, draft, actual)
   if ranked.queues.is_empty() { return ranked }
 
-  (kept, _) = find_in(:third, catalog, before, draft, actual, keeps_ties: true)
+  (kept, _) = find_in(:for_circles, catalog, before, draft, actual, keeps_ties: true)
   saved = ranked.corrections.size - kept.corrections.size
   if saved > 0 or (saved == 0 and draft.tasks == before) { kept } else { ranked }
 }
@@ -275,7 +279,7 @@ fn find_with_windows(catalog: Catalog, before: [Task], draft: Draft, actual: [Ti
 // Also returns whether the new plan has a circle. If it `keeps_ties`, a crew member's tasks that
 // tie stay in their order, as in the first format.
 fn find_in(
-  format: Format,
+  predictor: Predictor,
   catalog: Catalog,
   before: [Task],
   draft: Draft,
@@ -284,11 +288,16 @@ fn find_in(
 ) -> (Surprises, Bool) {
   require actual.size == draft.tasks.size
 
-  var baseline = Baseline.new(format, catalog, before, draft)
-  ranking: Format = if keeps_ties { :first } else { format }
-  ranks = ranking.ranks(catalog, draft.tasks, actual, () => baseline.order(draft.tasks))
+  format = predictor.format_for(catalog) else panic("a format carries the plans")
+  var baseline = Baseline.new(format.predictor, catalog, before, draft)
+  ranks = if keeps_ties or predictor == :basic {
+    equal_ranks(draft.tasks)
+  } else {
+    links.rank_by_links(catalog, draft.tasks, actual, baseline.order(draft.tasks))
+  }
+
   queues = sort_queues(edit baseline.queues, draft.tasks, actual, ranks)
-  walk = baseline.walk(format, catalog, draft, queues)
+  walk = baseline.walk(catalog, draft, queues)
   (habit, corrections) = walk.correct(actual)
   (Surprises { format, queues, habit, corrections }, walk.has_circle())
 }
@@ -297,9 +306,9 @@ fn find_in(
 // draft.
 pub fn Surprises.walk(self, catalog: Catalog, before: [Task], draft: Draft) -> Walk? {
   if not @format.can_carry(catalog) { return none }
-  var baseline = Baseline.new(@format, catalog, before, draft)
+  var baseline = Baseline.new(@format.predictor, catalog, before, draft)
   if not change_queues(edit baseline.queues, @queues) { return none }
-  baseline.walk(@format, catalog, draft, @queues)
+  baseline.walk(catalog, draft, @queues)
 }
 
 // Returns the start of each of the draft's tasks, or none if the surprises don't fit it.

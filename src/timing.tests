@@ -8,11 +8,12 @@ fn surprises_in(old_text: Str, new_text: Str) -> Text {
   after = catalog.read_plan(new_lines)
   edits = Edits.between(catalog, before, after)
   texts = edits.texts(before) else panic("the edits fit")
-  draft = edits.draft(edit catalog, before.tasks, texts) else panic("the edits fit")
+  draft = edits.draft(edit catalog, before.tasks, texts, catalog.mentions_clock_times)
+    else panic("the edits fit")
   positions = catalog.positions(after.tasks)
   actual = draft.tasks.filter_map(task => after.tasks[try positions[task.name]].start)
 
-  surprises = Surprises.find(:seventh, catalog, before.tasks, draft, actual)
+  surprises = Surprises.find(formats.latest, catalog, before.tasks, draft, actual)
   expect surprises.starts(catalog, before.tasks, draft) == actual
 
   var words = surprises.queues.map(change => "{change.moves.size} moved")
