@@ -1,6 +1,6 @@
 // What each format of patch does. Builds have to agree on every detail of a format, down to its
 // predictions, so a change to either table needs a new row in the first. The sender's choice among
-// them is in `Surprises.find`.
+// them is in sender.stet.
 import ./plan { Catalog }
 
 // A patch begins with its format's byte. The rows are in the order in which builds learned them.

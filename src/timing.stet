@@ -1,5 +1,7 @@
 // Works out the new plan's starts from the old plan and the surprises. Sender and receiver take the
 // same walk, so they make the same predictions. A task is known here by its position in the draft.
+part sender
+
 import ./forecast { Habit, Past }
 import ./formats { Format, Predictor, TieOrder }
 import ./hours { Hours }
@@ -200,106 +202,6 @@ fn Baseline.walk(take self, catalog: Catalog, draft: Draft, changes: [QueueChang
   kept_starts = @starts[..@pasts.size]
   cuts = if @predictor.cuts_backward_links { graph.backward_links(kept_starts) } else { Set() }
   Walk.new(graph, cuts, take @hours, take @pasts, take @starts)
-}
-
-// Returns what the receiver has to be told, to arrive at the `actual` starts of the draft's tasks.
-// Since older builds can't read the seventh format, it's only used if it saves corrections.
-pub fn Surprises.find(
-  newest: Format,
-  catalog: Catalog,
-  before: [Task],
-  draft: Draft,
-  actual: [Time],
-) -> Surprises {
-  require actual.size == draft.tasks.size, newest.can_carry(catalog)
-
-  // The receiver arrives at just those starts.
-  claim if result.starts(catalog, before, draft) returns starts { starts == actual }
-
-  // On the receiver's walk, only surprises are corrected.
-  claim if result.walk(catalog, before, draft) returns received {
-    received is some(walk) and walk.needs(result.habit, result.corrections, actual)
-  }
-
-  earlier = find_up_to_third(newest, catalog, before, draft, actual)
-
-  // If tasks only moved, and kept their order, one of them has to be corrected in any format.
-  fewest = Int(earlier.queues.is_empty() and draft.tasks == before)
-  if newest.predictor != :for_ties or earlier.corrections.size <= fewest { return earlier }
-  if not may_have_ties(catalog, before, draft) { return earlier }
-
-  // A new link against a tie's old order only makes a knot, so there's no need to rank them again.
-  (other, _) = find_in(:for_ties, catalog, before, draft, actual, keeps_ties: true)
-  if other.corrections.size < earlier.corrections.size { other } else { earlier }
-}
-
-// Other plans have little to gain from the seventh format, so they're spared its walk.
-fn may_have_ties(catalog: Catalog, before: [Task], draft: Draft) -> Bool {
-  before.any(task => task.duration == 0)
-    or draft.tasks.any(task => task.duration == 0)
-    or not links.ties_in(catalog, before).is_empty()
-}
-
-// Windows need the third format. Otherwise, since every build can read the first, the second is
-// only used if it saves corrections.
-fn find_up_to_third(
-  newest: Format,
-  catalog: Catalog,
-  before: [Task],
-  draft: Draft,
-  actual: [Time],
-) -> Surprises {
-  require actual.size == draft.tasks.size
-
-  if catalog.mentions_windows { return find_with_windows(catalog, before, draft, actual) }
-
-  (first, has_circle) = find_in(:basic, catalog, before, draft, actual)
-  if newest == :first or first.corrections.is_empty() { return first }
-
-  // The formats differ over circles. If the links are as they were, the old plan had none either.
-  if not has_circle and first.queues.is_empty() and draft.tasks == before { return first }
-  (other, _) = find_in(:for_circles, catalog, before, draft, actual)
-  if other.corrections.size < first.corrections.size { other } else { first }
-}
-
-// Ranking ties by their links again can undo the old ranking, as in a circle, and so cost
-// corrections where nothing moved. There's no first format to fall back on here, so the old order
-// is tried too.
-fn find_with_windows(catalog: Catalog, before: [Task], draft: Draft, actual: [Time]) -> Surprises {
-  require actual.size == draft.tasks.size
-
-  (ranked, _) = find_in(:for_circles, catalog, before, draft, actual)
-  if ranked.queues.is_empty() { return ranked }
-
-  (kept, _) = find_in(:for_circles, catalog, before, draft, actual, keeps_ties: true)
-  saved = ranked.corrections.size - kept.corrections.size
-  if saved > 0 or (saved == 0 and draft.tasks == before) { kept } else { ranked }
-}
-
-// Also returns whether the new plan has a circle. If it `keeps_ties`, a crew member's tasks that
-// tie stay in their order, as in the first format.
-fn find_in(
-  predictor: Predictor,
-  catalog: Catalog,
-  before: [Task],
-  draft: Draft,
-  actual: [Time],
-  keeps_ties: Bool = false,
-) -> (Surprises, Bool) {
-  require actual.size == draft.tasks.size
-
-  format = predictor.format_for(catalog) else panic("a format carries the plans")
-  var baseline = Baseline.new(format.predictor, catalog, before, draft)
-  ranks = if keeps_ties or predictor == :basic {
-    equal_ranks(draft.tasks)
-  } else {
-    links.rank_by_links(catalog, draft.tasks, actual, baseline.order(draft.tasks))
-  }
-
-  queues = sort_queues(edit baseline.queues, draft.tasks, actual, ranks)
-  walk = baseline.walk(catalog, draft, queues)
-  (habit, corrections) = walk.correct(actual)
-  (Surprises { format, queues, habit, corrections }, walk.has_circle())
 }
 
 // Returns the receiver's walk, or none if the format or the changes to the queues don't fit the
