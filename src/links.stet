@@ -3,6 +3,7 @@
 part circles, ties, proofs/circles, proofs/links
 
 import ./forecast { Ready }
+import ./lists { Lists }
 import ./moves { has_no_repeats }
 import ./plan { Catalog, Link, Name, Task, Time, max_time }
 
@@ -57,9 +58,15 @@ type Offset = Int where -4 * max_time <= it <= 2 * max_time
 // A task may start `offset` after its `leader` starts.
 data Edge { leader: Size, offset: Offset }
 
-// A task's edges are `edges[firsts[task]..ends[task]]`. It has room for one for each of its links.
-pub type Graph { edges: List<Edge>, firsts: List<Size>, ends: List<Size> }
+// Each task has a list of the edges to its leaders.
+pub type Graph { edges: Lists<Edge> }
 
+fn Graph.with_room(count: Size, room_for: fn(Size) -> Size) -> Graph {
+  Graph { edges: Lists.with_room(count, Edge { leader: 0, offset: 0 }, room_for) }
+}
+
+// Each task has room for an edge for each of its links, whether or not it gets one here.
+//
 // A link from a task to itself, or to one that isn't in the list, is ignored. If it
 // `passes_markers`, a task follows its crew member's previous one that isn't a marker of its own.
 pub fn Graph.new(
@@ -70,14 +77,7 @@ pub fn Graph.new(
 ) -> Graph {
   claim result.task_count() == tasks.size
 
-  var firsts = List<Size>(), room: Size = 0
-  for task in tasks {
-    firsts.push(room)
-    room += catalog.links_of(task).size
-  }
-
-  edges = List.filled(room, Edge { leader: 0, offset: 0 })
-  var graph = Graph { edges, firsts, ends: firsts }
+  var graph = Graph.with_room(tasks.size, task => catalog.links_of(tasks[task]).size)
   positions = catalog.positions(tasks)
   for follower, task in tasks {
     for link in catalog.links_of(task) {
@@ -85,7 +85,7 @@ pub fn Graph.new(
       leader = positions[link.target] else continue
       if leader == follower { continue }
       offset = if link.kind == :after { tasks[leader].duration + link.lag } else { link.lag }
-      graph.add(follower, Edge { leader, offset })
+      graph.edges.add(follower, Edge { leader, offset })
     }
   }
 
@@ -95,7 +95,7 @@ pub fn Graph.new(
         not (passes_markers and is_marker(catalog, tasks[other], tasks[follower]))
       }) else continue
 
-      graph.add(follower, Edge { leader, offset: tasks[leader].duration })
+      graph.edges.add(follower, Edge { leader, offset: tasks[leader].duration })
     }
   }
 
@@ -108,39 +108,34 @@ fn is_marker(catalog: Catalog, marker: Task, marked: Task) -> Bool {
     and catalog.links_of(marker).has(Link { kind: :beside, target: marked.name, lag: 0 })
 }
 
-fn Graph.add(edit self, follower: Size, edge: Edge) {
-  @edges[@ends[follower]] = edge
-  @ends[follower] += 1
-}
-
 // Drops every link but those between tasks that start together.
 fn Graph.keep_ties(edit self, starts: [Time]) {
-  @keep((follower, edge) => starts[edge.leader] == starts[follower])
+  @edges.keep((follower, edge) => starts[edge.leader] == starts[follower])
 }
 
-// Drops the links that don't pass, given their followers.
-fn Graph.keep(edit self, passes: fn(Size, Edge) -> Bool) {
-  for follower in 0..@firsts.size {
-    (first, end) = (@firsts[follower], @ends[follower])
-    @ends[follower] = first
-    for at in first..end {
-      edge = @edges[at]
-      if passes(follower, edge) { @add(follower, edge) }
-    }
-  }
-}
+pub spec fn Graph.task_count(self) -> Int { @edges.size() }
 
-pub spec fn Graph.task_count(self) -> Int { @firsts.size }
-
-spec fn Graph.links(self, task: Int) -> [Edge] {
-  (some(first), some(end)) = (@firsts.get(task), @ends.get(task)) else return []
-  if first <= end <= @edges.size { @edges[first..end] } else { [] }
-}
+spec fn Graph.links(self, task: Int) -> [Edge] { @edges.items_of(task) }
 
 fn Graph.edges_of(self, task: Size) -> [Edge] {
   claim result == @links(task)
 
-  @edges[@firsts[task]..@ends[task]]
+  @edges.at(task)
+}
+
+// Returns the tasks that follow each one, with a repeat for each further edge.
+fn Graph.followers(self) -> Lists<Size> {
+  var counts = List<Size>.filled(@edges.size(), 0)
+  for task in 0..counts.size {
+    for edge in @edges_of(task) { counts[edge.leader] += 1 }
+  }
+
+  var followers = Lists<Size>.with_room(counts.size, 0, task => counts[task])
+  for task in 0..counts.size {
+    for edge in @edges_of(task) { followers.add(edge.leader, task) }
+  }
+
+  followers
 }
 
 pub fn Graph.has_leaders(self, task: Size) -> Bool {
@@ -203,7 +198,7 @@ pub fn Graph.allow(edit self, overlaps: Overlaps, tasks: [Task]) {
 
   if overlaps.is_empty() { return }
   for follower, task in tasks {
-    for edit edge in @edges[@firsts[follower]..@ends[follower]] {
+    for edit edge in @edges.at(follower) {
       if overlaps.get((tasks[edge.leader].name, task.name)) is some(overlap) {
         edge.offset -= overlap
       }
@@ -256,9 +251,9 @@ pub fn Graph.dependency_order(self, cuts: Cuts) -> List<Size> {
   claim @puts_leaders_first(result)
 
   var order = List<Size>(), steps = List<Step>()
-  var is_entered = List.filled(@firsts.size, false)
-  for root in 0..@firsts.size {
-    invariant steps.is_empty() and is_entered.size == @firsts.size
+  var is_entered = List.filled(@edges.size(), false)
+  for root in 0..@edges.size() {
+    invariant steps.is_empty() and is_entered.size == @task_count()
     invariant is_tallied(order, steps, is_entered) and @puts_leaders_first(order)
     invariant every task in 0..root { is_entered[task] }
 

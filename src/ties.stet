@@ -25,13 +25,15 @@ pub fn rank_by_lines(catalog: Catalog, tasks: [Task], starts: [Time]) -> List<Si
   linked.keep_ties(starts)
   var listed = copy linked
   for tie in ties_in(catalog, tasks) {
-    for at in 1..tie.size { listed.add(tie[at], Edge { leader: tie[at - 1], offset: 0 }) }
+    for at in 1..tie.size {
+      listed.edges.add(tie[at], Edge { leader: tie[at - 1], offset: 0 })
+    }
   }
 
   var order = listed.dependency_order(Set())
   if listed.is_cut_by(order) {
     groups = listed.groups(order)
-    linked.keep((follower, edge) => groups[follower] == groups[edge.leader])
+    linked.edges.keep((follower, edge) => groups[follower] == groups[edge.leader])
     order = linked.waiting_order()
     order.sort_by_int(task => groups[task])
   }
@@ -44,8 +46,8 @@ pub fn rank_by_lines(catalog: Catalog, tasks: [Task], starts: [Time]) -> List<Si
 // Takes the first task whose leaders have all been taken, again and again. Any that a circle holds
 // up come last.
 fn Graph.waiting_order(self) -> List<Size> {
-  followers = @turned_around()
-  var waits = List<Int>.filled_by(@firsts.size, task => @edges_of(task).size), order = List<Size>()
+  followers = @followers()
+  var waits = List<Int>.filled_by(@edges.size(), task => @edges_of(task).size), order = List<Size>()
   var next: Size = 0, passed = Heap<Size>()  // The heap has the free tasks from before `next`.
   for _ in 0..waits.size {
     task = passed.pop((a, b) => a < b) else {
@@ -54,11 +56,9 @@ fn Graph.waiting_order(self) -> List<Size> {
     }
 
     order.push(task)
-    for edge in followers.edges_of(task) {
-      waits[edge.leader] -= 1
-      if waits[edge.leader] == 0 and edge.leader < next {
-        passed.push(edge.leader, (a, b) => a < b)
-      }
+    for follower in followers.at(task) {
+      waits[follower] -= 1
+      if waits[follower] == 0 and follower < next { passed.push(follower, (a, b) => a < b) }
     }
   }
 
@@ -75,7 +75,7 @@ pub fn Graph.untie_knots(edit self, tasks: [Task]) {
   claim if old @task_count() == tasks.size { @task_count() == tasks.size }
 
   var gapless = copy self
-  gapless.keep((_, edge) => edge.offset == 0)
+  gapless.edges.keep((_, edge) => edge.offset == 0)
   order = gapless.dependency_order(Set())
   if not gapless.is_cut_by(order) { return }
 
@@ -87,20 +87,25 @@ pub fn Graph.untie_knots(edit self, tasks: [Task]) {
   }
 
   heads = groups.map(group => longest[group] else panic("a group has a task"))
-  self = Graph.of(tasks.size, add => {
-    for task, head in heads {
-      if task != head { add(task, Edge { leader: head, offset: 0 }) }
-      for edge in @edges_of(task) {
-        if heads[edge.leader] != head { add(head, edge) }
-      }
+  var rooms = List<Size>.filled(tasks.size, 0)
+  for task, head in heads { rooms[head] += @edges_of(task).size }
+
+  var untied =
+    Graph.with_room(tasks.size, task => if task == heads[task] { rooms[task] } else { 1 })
+  for task, head in heads {
+    if task != head { untied.edges.add(task, Edge { leader: head, offset: 0 }) }
+    for edge in @edges_of(task) {
+      if heads[edge.leader] != head { untied.edges.add(head, edge) }
     }
-  })
+  }
+
+  self = untied
 }
 
 // Returns each task's group, which has just the tasks that are in a circle with it. A group is
 // known by its last place in the dependency `order`, which is after that of any that it waits for.
 fn Graph.groups(self, order: [Size]) -> List<Size> {
-  followers = @turned_around()
+  followers = @followers()
   var groups = List<Size?>.filled(order.size, none), waiting = List<Size>()
   for place, root in reverse order {
     waiting.push(root)
@@ -110,35 +115,9 @@ fn Graph.groups(self, order: [Size]) -> List<Size> {
       task = waiting.pop() else break
       if groups[task] is not none { continue }
       groups[task] = place
-      for edge in followers.edges_of(task) { waiting.push(edge.leader) }
+      waiting.extend(followers.at(task))
     }
   }
 
   groups.map(group => group else panic("the order has every task"))
-}
-
-// Each leader becomes the follower.
-fn Graph.turned_around(self) -> Graph {
-  Graph.of(@firsts.size, add => {
-    for task in 0..@firsts.size {
-      for edge in @edges_of(task) { add(edge.leader, Edge { ..edge, leader: task }) }
-    }
-  })
-}
-
-// `list` gives each edge with its follower. It's called twice, first to count them.
-fn Graph.of(count: Size, list: fn(fn(Size, Edge))) -> Graph {
-  claim result.task_count() == count
-
-  var sizes = List<Size>.filled(count, 0), firsts = List<Size>(), room: Size = 0
-  list((follower, _) => sizes[follower] += 1)
-  for size in sizes {
-    firsts.push(room)
-    room += size
-  }
-
-  edges = List.filled(room, Edge { leader: 0, offset: 0 })
-  var graph = Graph { edges, firsts, ends: firsts }
-  list((follower, edge) => graph.add(follower, edge))
-  graph
 }
