@@ -48,9 +48,14 @@ pub fn sort_queue(edit queue: [Size], tasks: [Task], starts: [Time], ranks: [Siz
 pub fn rank_by_links(catalog: Catalog, tasks: [Task], starts: [Time], order: [Size]) -> List<Size> {
   var graph = Graph.new(catalog, order.map(task => tasks[task]), [])
   graph.keep_ties(order.map(task => starts[task]))
-  var ranks = List<Size>.filled(tasks.size, 0)
-  for rank, at in graph.dependency_order(Set()) { ranks[order[at]] = rank }
-  ranks
+  places_in(graph.dependency_order(Set()).map(at => order[at]))
+}
+
+// Returns each task's place in an order that has them all.
+fn places_in(order: [Size]) -> List<Size> {
+  var places = List<Size>.filled(order.size, 0)
+  for place, task in order { places[task] = place }
+  places
 }
 
 type Offset = Int where -4 * max_time <= it <= 2 * max_time
@@ -125,6 +130,8 @@ fn Graph.edges_of(self, task: Size) -> [Edge] {
 
 // Returns the tasks that follow each one, with a repeat for each further edge.
 fn Graph.followers(self) -> Lists<Size> {
+  claim @has_followers(result)
+
   var counts = List<Size>.filled(@edges.size(), 0)
   for task in 0..counts.size {
     for edge in @edges_of(task) { counts[edge.leader] += 1 }

@@ -47,6 +47,10 @@ pub fn Lists.add(edit self, list: Size, item: T) {
   @ends[list] += 1
 }
 
+pub fn Lists.map<T: Plain, U: Plain>(self, convert: fn(T) -> U) -> Lists<U> {
+  Lists { items: @items.map(convert), firsts: @firsts, ends: @ends }
+}
+
 // Drops the items that don't pass, given their lists. That frees their room.
 pub fn Lists.keep(edit self, passes: fn(Size, T) -> Bool) {
   for list in 0..@size() {

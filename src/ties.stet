@@ -30,17 +30,17 @@ pub fn rank_by_lines(catalog: Catalog, tasks: [Task], starts: [Time]) -> List<Si
     }
   }
 
-  var order = listed.dependency_order(Set())
-  if listed.is_cut_by(order) {
-    groups = listed.groups(order)
-    linked.edges.keep((follower, edge) => groups[follower] == groups[edge.leader])
-    order = linked.waiting_order()
-    order.sort_by_int(task => groups[task])
-  }
+  order = listed.dependency_order(Set())
+  if not listed.is_cut_by(order) { return places_in(order) }
 
-  var ranks = List<Size>.filled(tasks.size, 0)
-  for rank, task in order { ranks[task] = rank }
-  ranks
+  // A task is listed above one that it's linked to follow, so the lines have to give way. They only
+  // do so inside that circle's group, where the task waits for its leaders and the others go ahead
+  // of it. The groups themselves stay in the order that the lines and the links agree on.
+  (heads, places) = (listed.group_heads(order), places_in(order))
+  linked.edges.keep((follower, edge) => heads[follower] == heads[edge.leader])
+  var untangled = linked.waiting_order()
+  untangled.sort_by_int(task => places[heads[task]])
+  places_in(untangled)
 }
 
 // Takes the first task whose leaders have all been taken, again and again. Any that a circle holds
@@ -69,8 +69,8 @@ fn Graph.waiting_order(self) -> List<Size> {
   order
 }
 
-// Gives each knot's links to its longest task, whose windows are the hardest to fit, and has the
-// others just start with that one.
+// Gives each knot's links to its *anchor*, and has the others just start with that one. The anchor
+// is the longest task, whose windows are the hardest to fit, or the first listed of those.
 pub fn Graph.untie_knots(edit self, tasks: [Task]) {
   claim if old @task_count() == tasks.size { @task_count() == tasks.size }
 
@@ -79,45 +79,27 @@ pub fn Graph.untie_knots(edit self, tasks: [Task]) {
   order = gapless.dependency_order(Set())
   if not gapless.is_cut_by(order) { return }
 
-  groups = gapless.groups(order)
+  groups = gapless.group_heads(order)
   var longest = List<Size?>.filled(tasks.size, none)
   for task, group in groups {
     if longest[group] is some(other) and tasks[other].duration >= tasks[task].duration { continue }
     longest[group] = task
   }
 
-  heads = groups.map(group => longest[group] else panic("a group has a task"))
+  anchors = groups.map(group => longest[group] else panic("a group has a task"))
   var rooms = List<Size>.filled(tasks.size, 0)
-  for task, head in heads { rooms[head] += @edges_of(task).size }
+  for task, anchor in anchors {
+    rooms[anchor] += @edges_of(task).size
+    if task != anchor { rooms[task] = 1 }
+  }
 
-  var untied =
-    Graph.with_room(tasks.size, task => if task == heads[task] { rooms[task] } else { 1 })
-  for task, head in heads {
-    if task != head { untied.edges.add(task, Edge { leader: head, offset: 0 }) }
+  var untied = Graph.with_room(tasks.size, task => rooms[task])
+  for task, anchor in anchors {
+    if task != anchor { untied.edges.add(task, Edge { leader: anchor, offset: 0 }) }
     for edge in @edges_of(task) {
-      if heads[edge.leader] != head { untied.edges.add(head, edge) }
+      if anchors[edge.leader] != anchor { untied.edges.add(anchor, edge) }
     }
   }
 
   self = untied
-}
-
-// Returns each task's group, which has just the tasks that are in a circle with it. A group is
-// known by its last place in the dependency `order`, which is after that of any that it waits for.
-fn Graph.groups(self, order: [Size]) -> List<Size> {
-  followers = @followers()
-  var groups = List<Size?>.filled(order.size, none), waiting = List<Size>()
-  for place, root in reverse order {
-    waiting.push(root)
-    loop {
-      decreases (groups.count(group => group is none), waiting.size)
-
-      task = waiting.pop() else break
-      if groups[task] is not none { continue }
-      groups[task] = place
-      waiting.extend(followers.at(task))
-    }
-  }
-
-  groups.map(group => group else panic("the order has every task"))
 }
