@@ -26,10 +26,10 @@ pub fn Hours.of(catalog: Catalog, tasks: [Task]) -> Hours {
   var windows = Map<Name, Size>(), openers = List<List<Opener>>()
   for position, task in tasks {
     for link in catalog.links_of(task) {
-      if link.kind != :opens { continue }
+      :opens(period) = link.kind else continue
       number = windows.get_or_insert(link.target, openers.size)
       if number == openers.size { openers.push([]) }
-      openers[number].push(Opener { task: position, duration: task.duration, period: link.lag })
+      openers[number].push(Opener { task: position, duration: task.duration, period })
     }
   }
 

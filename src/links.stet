@@ -24,7 +24,7 @@ pub fn Crew.of(catalog: Catalog, tasks: [Task]) -> Crew {
     for link in catalog.links_of(task) {
       invariant every queue in queues { rises_below(queue, position + 1) }
 
-      if link.kind != :crew { continue }
+      if link.kind is not :crew { continue }
       member = members.get_or_insert(link.target, queues.size)
       if member == queues.size { queues.push([]) }
       if queues[member].last() != position { queues[member].push(position) }
@@ -86,10 +86,10 @@ pub fn Graph.new(
   positions = catalog.positions(tasks)
   for follower, task in tasks {
     for link in catalog.links_of(task) {
-      if link.kind is not :after | :beside { continue }
+      :after(lag) | :beside(lag) = link.kind else continue
       leader = positions[link.target] else continue
       if leader == follower { continue }
-      offset = if link.kind == :after { tasks[leader].duration + link.lag } else { link.lag }
+      offset = if link.kind is :after(_) { tasks[leader].duration + lag } else { lag }
       graph.edges.add(follower, Edge { leader, offset })
     }
   }
@@ -110,7 +110,7 @@ pub fn Graph.new(
 // Whether a task takes no time and starts with another, so that it can't hold that one up.
 fn is_marker(catalog: Catalog, marker: Task, marked: Task) -> Bool {
   marker.duration == 0
-    and catalog.links_of(marker).has(Link { kind: :beside, target: marked.name, lag: 0 })
+    and catalog.links_of(marker).has(Link { kind: :beside(0), target: marked.name })
 }
 
 // Drops every link but those between tasks that start together.

@@ -17,10 +17,14 @@ pub type Length = Int where 0 <= it <= max_time
 // The number that a Catalog gave to the name of a task, a crew member or a window.
 pub type Name = Size
 
-pub type LinkKind = after | beside | crew | during | opens
+pub type LinkKind =
+  | after(lag: Length)
+  | beside(lag: Length)  // This is written `with:`.
+  | crew
+  | during
+  | opens(period: Length)  // The period is 0 if the opening doesn't recur.
 
-// For `opens`, the lag is the period after which the opening recurs, or 0 if it doesn't.
-pub data Link { kind: LinkKind, target: Name, lag: Length }
+pub data Link { kind: LinkKind, target: Name }
 
 pub data Task {
   name: Name,
@@ -173,9 +177,9 @@ pub fn Catalog.read_task(edit self, take text: [u8], edit at: Size) -> Task fail
 
 // If a task is an opening, checks that it has no other links, and gives it its period.
 fn finish_opening(edit links: [Link], period: Length) fails Mistake {
-  if links.any(link => link.kind == :opens) {
-    if links.any(link => link.kind != :opens) { fail Mistake.linked_opening }
-    for edit link in links { link.lag = period }
+  if links.any(link => link.kind is :opens(_)) {
+    if links.any(link => link.kind is not :opens(_)) { fail Mistake.linked_opening }
+    for edit link in links { link.kind = :opens(period) }
   } else if period > 0 {
     fail Mistake.stray_period
   }
@@ -185,28 +189,29 @@ fn Catalog.read_link(edit self, text: [u8], edit at: Size) -> Link fails Mistake
   from text
   claim if succeeds { old at < at <= text.size }
 
-  kind: LinkKind = if skip_prefix(text, edit at, "after:") {
-    :after
+  var kind: LinkKind = if skip_prefix(text, edit at, "after:") {
+    :after(0)
   } else if skip_prefix(text, edit at, "crew:") {
     :crew
   } else if skip_prefix(text, edit at, "with:") {
-    :beside
+    :beside(0)
   } else if skip_prefix(text, edit at, "during:") {
     :during
   } else if skip_prefix(text, edit at, "opens:") {
-    :opens
+    :opens(0)
   } else {
     fail Mistake.bad_link
   }
 
-  if kind is :during | :opens { @mentions_windows = true }
+  if kind is :during | :opens(_) { @mentions_windows = true }
   target = @read_name(text, edit at)
-  if kind is :after | :beside and skip_prefix(text, edit at, "+") {
-    return Link { kind, target, lag: read_length(text, edit at) else fail Mistake.bad_lag }
+  if edit kind is :after(lag) | :beside(lag) and skip_prefix(text, edit at, "+") {
+    lag = read_length(text, edit at) else fail Mistake.bad_lag
+  } else if not is_word_end(text, at) {
+    fail Mistake.bad_name
   }
 
-  if not is_word_end(text, at) { fail Mistake.bad_name }
-  Link { kind, target, lag: 0 }
+  Link { kind, target }
 }
 
 fn Catalog.read_name(edit self, text: [u8], edit at: Size) -> Name fails Mistake {

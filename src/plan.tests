@@ -13,7 +13,7 @@ test "a line gives a name, a start, a duration and links" {
   expect catalog.spelling(task.name) == "walk".bytes and task.start == -30 and task.duration == 90
 
   links = catalog.links_of(task)
-  expect links.map(link => (link.kind, link.lag)) == [(:after, 5), (:beside, 0), (:crew, 0)]
+  expect links.map(link => link.kind) == [:after(5), :beside(0), :crew]
   expect links.map(link => catalog.spelling(link.target).utf8_lossy()) == ["suit-up", "film", "ana"]
 }
 
@@ -26,8 +26,8 @@ test "any task's start may be a clock time, among plain numbers" {
 test "a period goes with each window that its task opens, wherever it's written" {
   var catalog = Catalog.new()
   plan = catalog.read_plan("day 0 9 opens:ana every:24 opens:bo\nx 0 1 opens:a\ny 0 1 during:a\n")
-  expect plan.tasks.map(task => catalog.links_of(task).map(link => (link.kind, link.lag)))
-    == [[(:opens, 24), (:opens, 24)], [(:opens, 0)], [(:during, 0)]]
+  expect plan.tasks.map(task => catalog.links_of(task).map(link => link.kind))
+    == [[:opens(24), :opens(24)], [:opens(0)], [:during]]
 }
 
 fn mentions_windows(text: Str) -> Bool {
