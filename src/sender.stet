@@ -36,8 +36,12 @@ pub fn Surprises.find(
   best.surprises
 }
 
-// The surprises that one walk found, and whether it met a circle.
-data Attempt { surprises: Surprises, has_circle: Bool }
+// What one walk through the new plan found.
+data Attempt {
+  surprises: Surprises,
+  has_circle: Bool,
+  has_same_links: Bool,  // No task was edited, and no crew member's order changed.
+}
 
 fn Attempt.correction_count(self) -> Int { @surprises.corrections.size }
 
@@ -51,16 +55,15 @@ fn may_improve_on(
 ) -> Bool {
   if best.correction_count() == 0 { return false }
 
-  has_same_links = best.surprises.queues.is_empty() and draft.tasks == before
   match predictor {
     :basic => false  // It's the earliest.
 
     // If the new plan has no circle, and the links are as they were, the old plan had none either.
-    :for_circles => best.has_circle or not has_same_links
+    :for_circles => best.has_circle or not best.has_same_links
 
     // If tasks only moved, and kept their order, one of them has to be corrected in any format.
-    :for_ties =>
-      (best.correction_count() > 1 or not has_same_links) and may_have_ties(catalog, before, draft)
+    :for_ties => (best.correction_count() > 1 or not best.has_same_links)
+      and may_have_ties(catalog, before, draft)
   }
 }
 
@@ -117,10 +120,12 @@ fn attempt(
   }
 
   queues = sort_queues(edit baseline.queues, draft.tasks, actual, ranks)
+  has_same_links = queues.is_empty() and baseline.is_unedited()
   walk = baseline.walk(catalog, draft, queues)
   (habit, corrections) = walk.correct(actual)
   Attempt {
     surprises: Surprises { format, queues, habit, corrections },
     has_circle: walk.has_circle(),
+    has_same_links,
   }
 }

@@ -36,10 +36,11 @@ pub fn rank_by_lines(catalog: Catalog, tasks: [Task], starts: [Time]) -> List<Si
   // A task is listed above one that it's linked to follow, so the lines have to give way. They only
   // do so inside that circle's group, where the task waits for its leaders and the others go ahead
   // of it. The groups themselves stay in the order that the lines and the links agree on.
-  (heads, places) = (listed.group_heads(order), places_in(order))
-  linked.edges.keep((follower, edge) => heads[follower] == heads[edge.leader])
+  places = places_in(order)
+  groups = listed.group_heads(order).map(head => places[head])
+  linked.edges.keep((follower, edge) => groups[follower] == groups[edge.leader])
   var untangled = linked.waiting_order()
-  untangled.sort_by_int(task => places[heads[task]])
+  untangled.sort_by_int(task => groups[task])
   places_in(untangled)
 }
 

@@ -97,14 +97,12 @@ fn Baseline.new(predictor: Predictor, catalog: Catalog, before: [Task], draft: D
     }
   })
 
-  starts = List<Time>.filled_by(draft.tasks.size, task => pasts.get(task)?.start else 0)
-  ranks = draft.origins.map(origin => old_ranks[origin])
   if draft.origins.size == before.size and draft.tasks == before {
     return Baseline {
       predictor,
       pasts,
-      starts,
-      ranks,
+      starts: old_starts,
+      ranks: old_ranks,
       queues: old_queues,
       hours,
       overlaps,
@@ -112,6 +110,8 @@ fn Baseline.new(predictor: Predictor, catalog: Catalog, before: [Task], draft: D
     }
   }
 
+  starts = List<Time>.filled_by(draft.tasks.size, task => pasts.get(task)?.start else 0)
+  ranks = draft.origins.map(origin => old_ranks[origin])
   var queues = Crew.of(catalog, draft.tasks).queues
   for edit queue in queues {
     invariant every each in queues { has_no_repeats(each) }
@@ -122,6 +122,8 @@ fn Baseline.new(predictor: Predictor, catalog: Catalog, before: [Task], draft: D
 
   Baseline { predictor, pasts, starts, ranks, queues, hours, overlaps, graph: none }
 }
+
+fn Baseline.is_unedited(self) -> Bool { @graph is not none }
 
 // The order that all the queues are in: the kept tasks by their old starts, and then the added
 // ones.
