@@ -9,7 +9,7 @@ import ./formats { Format }
 import ./report
 
 // The only way that a file changes is that it's replaced whole.
-claim never uses files except [files.read, write, revise, bring_up_to_date]
+claim never uses files except [files.read, save_or_print, save_if_unchanged, save_if_old_or_new]
 
 // Sends a revised timeline as the few edits that caused it.
 type Command =
@@ -54,17 +54,25 @@ data Failure { trouble: Trouble, message: Text }
 
 fn cannot_start(message: Str) -> Failure { Failure { trouble: :cannot_start, message } }
 
+fn bad_input(message: Str) -> Failure { Failure { trouble: :bad_input, message } }
+
+fn output_lost(error: io.Error) -> Failure { Failure { trouble: :output_lost, message: "{error}" } }
+
+// `is_streamed` means that it was given as `-`, or came from a pipe.
+data Input { bytes: List<u8>, is_streamed: Bool }
+
 // Reads standard input if there's no path. Fails if the input is the file that `out` names.
-fn read(path: Path?, out: cli.File? = none) -> List<u8> {
+fn read(path: Path?, out: cli.File? = none) -> Input {
   {
     if path is some(file) {
-      refuse_to_overwrite(io.stat(file), out)
-      return io.read(file)
+      stat = io.stat(file)  // A named pipe may be gone once it has been read.
+      refuse_to_overwrite(stat, out)
+      return Input { bytes: io.read(file), is_streamed: stat?.kind is some(:pipe | :socket) }
     }
 
-    redirected = io.open_stdin() else return io.read_stdin()
+    redirected = io.open_stdin() else return Input { bytes: io.read_stdin(), is_streamed: true }
     refuse_to_overwrite(redirected.stat(), out)
-    redirected.read_all()
+    Input { bytes: redirected.read_all(), is_streamed: true }
   } catch io.Error(e) {
     fail cannot_start("{e}")
   }
@@ -77,60 +85,58 @@ fn refuse_to_overwrite(input: io.Stat?, out: cli.File?) {
   }
 }
 
-// A file is replaced whole or not at all.
-fn write(out: cli.File?, bytes: [u8]) {
+// Replaces whatever the file holds.
+fn save_or_print(out: cli.File?, bytes: [u8]) {
   claim never uses files except [io.save_or_print]
 
-  io.save_or_print(out?.path(), add => add(bytes)) catch e {
-    fail Failure { trouble: :output_lost, message: "{e}" }
-  }
+  io.save_or_print(out?.path(), add => add(bytes)) catch e { fail output_lost(e) }
 }
 
-// Saves over a plan, unless it has changed since it was read. Runs that do this take turns.
-fn revise(plan: cli.File, take old_text: List<u8>, new_text: [u8]) -> Bool {
+// Fails with `changed` unless the file still holds the old plan. Runs that do this take turns.
+fn save_if_unchanged(out: cli.File, take old_text: List<u8>, new_text: [u8]) {
   claim never uses files except [Snapshot.replace_if_unchanged]
 
-  Snapshot { bytes: old_text }.replace_if_unchanged(plan.path(), new_text) catch e {
-    if e.reason is :changed { return false }
-    fail Failure { trouble: :output_lost, message: "{e}" }
-  }
-
-  true
+  Snapshot { bytes: old_text }.replace_if_unchanged(out.path(), new_text)
 }
 
-// Saves the new plan, unless the file holds anything but that or the old one. It takes turns too.
-fn bring_up_to_date(plan: cli.File, old_text: [u8], new_text: [u8]) -> Bool {
+// Fails with `changed` if the file is there, and holds neither plan. It takes turns too.
+fn save_if_old_or_new(out: cli.File, old_text: [u8], new_text: [u8]) {
   claim never uses files except [io.update]
 
-  io.update(plan.path(), held => {
+  io.update(out.path(), held => {
     if held is some(text) and text != old_text and text != new_text {
-      fail io.error(plan.path(), :changed)
+      fail io.error(out.path(), :changed)
     }
 
     copy new_text
-  }) catch e {
-    if e.reason is :changed { return false }
-    fail Failure { trouble: :output_lost, message: "{e}" }
-  }
+  })
+}
 
-  true
+// What `apply`'s --out is to its old plan.
+type Destination =
+  | old_plan        // It names the same file.
+  | maybe_old_plan  // It's an ordinary file, and the old plan came from a pipe or a descriptor.
+  | elsewhere
+
+fn destination(out: cli.File, old_plan: cli.File, is_piped: Bool) -> Destination {
+  // Another run may replace the plan at any moment, and a descriptor's file then loses its name.
+  // With this asked first, it's either seen to be the output, or else seen to be a descriptor.
+  is_old_plan = name_one_file(old_plan, out)
+  if (is_piped or is_descriptor(old_plan)) and is_ordinary(out) { return :maybe_old_plan }
+  if is_old_plan { :old_plan } else { :elsewhere }
 }
 
 // Whether both paths lead to one name of a regular file. The files themselves can't be compared,
 // since another run may be replacing them.
-fn is_same_plan(first: cli.File, second: cli.File) -> Bool {
-  (is_file(first) and is_file(second) and io.is_within(first.path(), second.path())) catch e {
+fn name_one_file(first: cli.File, second: cli.File) -> Bool {
+  {
+    io.stat(first.path())?.kind == :file
+      and io.stat(second.path())?.kind == :file
+      and io.is_within(first.path(), second.path())
+  } catch e {
     if e.reason is :denied { return false }  // As for /dev/fd/3, if its file has no name.
     fail cannot_start("{e}")
   }
-}
-
-fn is_file(file: cli.File) -> Bool { io.stat(file.path())?.kind == :file }
-
-// Ask before reading, since a named pipe may be gone afterwards.
-fn is_pipe(file: cli.File) -> Bool {
-  stat = io.stat(file.path()) catch e { fail cannot_start("{e}") }
-  stat?.kind is some(:pipe | :socket)
 }
 
 // Whether this is the name of a regular file, or is free to become one.
@@ -160,38 +166,33 @@ fn is_descriptor(file: cli.File) -> Bool {
 
 fn run_diff(command: Diff) {
   // What's sent is the patch that `diff` has tried.
-  claim before write(_, bytes) { last delta.diff returned tried and bytes == tried }
+  claim before save_or_print(_, bytes) { last delta.diff returned tried and bytes == tried }
 
   if command.out is none and Terminal.is_terminal(:output) {
     fail cannot_start("a patch isn't text, so save it with --out")
   }
 
-  old_text = read(command.old_plan.path(), command.out)
-  is_streamed = if command.new_plan.file() is some(file) { is_pipe(file) } else { true }
-  new_text = read(command.new_plan.path(), command.out)
+  old_plan = read(command.old_plan.path(), command.out)
+  new_plan = read(command.new_plan.path(), command.out)
 
   // An export that failed looks just like one of a plan with no tasks.
-  if is_streamed and new_text.is_empty() {
+  if new_plan.is_streamed and new_plan.bytes.is_empty() {
     fail cannot_start("{command.new_plan.text()}: the new plan is empty")
   }
 
   newest: Format = if command.first_format { :first } else { formats.latest }
-  patch = delta.diff(old_text, new_text, newest) catch e {
+  patch = delta.diff(old_plan.bytes, new_plan.bytes, newest) catch e {
     (file, line) = match e {
       :old_plan(line) => (command.old_plan.text(), line)
       :new_plan(line) => (command.new_plan.text(), line)
-      :has_windows => {
-        fail Failure { trouble: :bad_input, message: "the first format can't carry windows" }
-      }
-      :has_clock_times => {
-        fail Failure { trouble: :bad_input, message: "the first format can't carry clock times" }
-      }
+      :has_windows => fail bad_input("the first format can't carry windows")
+      :has_clock_times => fail bad_input("the first format can't carry clock times")
     }
 
-    fail Failure { trouble: :bad_input, message: "{file}:{line.number}: {line.mistake.message}" }
+    fail bad_input("{file}:{line.number}: {line.mistake.message}")
   }
 
-  write(command.out, patch)
+  save_or_print(command.out, patch)
 }
 
 fn run_apply(command: Apply) {
@@ -199,42 +200,42 @@ fn run_apply(command: Apply) {
   claim before io.save_or_print(_, _) { delta.apply returned _ }
 
   // What's written is the plan that passed the checks.
-  claim before write(_, bytes) { last delta.apply returned checked and bytes == checked }
-  claim before revise(_, was, bytes) {
+  claim before save_or_print(_, bytes) { last delta.apply returned checked and bytes == checked }
+  claim before save_if_unchanged(_, was, bytes) {
     last delta.apply(old_text: was) returned checked and bytes == checked
   }
 
-  claim before bring_up_to_date(_, was, bytes) {
+  claim before save_if_old_or_new(_, was, bytes) {
     last delta.apply(old_text: was) returned checked and bytes == checked
   }
 
   // The patch may be slow to arrive, and the plan may move on meanwhile.
-  patch = read(command.patch.path(), command.out)
-  is_piped = is_pipe(command.old_plan)
-  old_text = read(command.old_plan.path())
+  patch = read(command.patch.path(), command.out).bytes
+  Input { bytes: old_text, is_streamed } = read(command.old_plan.path())
   new_text = delta.apply(old_text, patch) catch e { fail refused(command.patch, e) }
-  out = command.out else return write(none, new_text)
+  out = command.out else return save_or_print(none, new_text)
 
-  // A pipe or a descriptor doesn't say which file its plan came from, so it may be this one.
-  is_same = is_same_plan(command.old_plan, out)  // Ask first, as the file may lose its name.
-  if (is_piped or is_descriptor(command.old_plan)) and is_ordinary(out) {
-    if not bring_up_to_date(out, old_text, new_text) { fail refused(command.patch, :wrong_plan) }
-  } else if is_same {
-    if not revise(out, old_text, new_text) { fail refused(command.patch, :wrong_plan) }
-  } else {
-    write(out, new_text)
+  // A late patch mustn't replace a newer plan.
+  {
+    match destination(out, command.old_plan, is_piped: is_streamed) {
+      :old_plan => save_if_unchanged(out, old_text, new_text)
+      :maybe_old_plan => save_if_old_or_new(out, old_text, new_text)
+      :elsewhere => save_or_print(out, new_text)
+    }
+  } catch io.Error(e) {
+    fail if e.reason is :changed { refused(command.patch, :wrong_plan) } else { output_lost(e) }
   }
 }
 
 fn run_explain(command: Explain) {
-  old_text = read(command.old_plan.path())
-  patch = read(command.patch.path())
+  old_text = read(command.old_plan.path()).bytes
+  patch = read(command.patch.path()).bytes
   text = report.explain(old_text, patch) catch e { fail refused(command.patch, e) }
-  write(none, text)
+  save_or_print(none, text)
 }
 
 fn refused(patch: cli.FileOrDash, refusal: Refusal) -> Failure {
-  Failure { trouble: :bad_input, message: "{patch.text()}: {refusal.message}" }
+  bad_input("{patch.text()}: {refusal.message}")
 }
 
 fn main() -> u8 {
