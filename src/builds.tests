@@ -9,7 +9,7 @@ import ./patch
 
 data Recording { old_text: Text, new_text: Text, hex: Text }
 
-const recordings: List<Recording> = [
+const first_recordings: List<Recording> = [
   // Nothing changes.
   Recording { old_text: "a 0 10\n", new_text: "a 0 10\n", hex: "c5d16fa0cd3d80ae167f80" },
   // A push uses up slack.
@@ -81,13 +81,13 @@ const recordings: List<Recording> = [
 ]
 
 test "this build applies the first build's patches" {
-  recording = recordings[each(0..recordings.size)]
+  recording = first_recordings[each(0..first_recordings.size)]
   bytes = codec.from_hex(recording.hex) else panic("a recording is in hex")
   expect delta.apply(recording.old_text, bytes) == recording.new_text.bytes
 }
 
 test "this build makes the patches that the first build applies" {
-  recording = recordings[each(0..recordings.size)]
+  recording = first_recordings[each(0..first_recordings.size)]
   expect codec.hex(delta.diff(recording.old_text, recording.new_text, :first)) == recording.hex
 }
 
@@ -111,13 +111,6 @@ const second_recordings: List<Recording> = [
     hex: "c64c613eb99b3e39e77d4bb0",
   },
 ]
-
-test "this build makes and applies the second format's first patches" {
-  recording = second_recordings[each(0..second_recordings.size)]
-  bytes = codec.from_hex(recording.hex) else panic("a recording is in hex")
-  expect delta.apply(recording.old_text, bytes) == recording.new_text.bytes
-  expect delta.diff(recording.old_text, recording.new_text) == bytes
-}
 
 const third_recordings: List<Recording> = [
   // A task waits for morning, and then for a pass.
@@ -146,13 +139,6 @@ const third_recordings: List<Recording> = [
   },
 ]
 
-test "this build makes and applies the third format's first patches" {
-  recording = third_recordings[each(0..third_recordings.size)]
-  bytes = codec.from_hex(recording.hex) else panic("a recording is in hex")
-  expect delta.apply(recording.old_text, bytes) == recording.new_text.bytes
-  expect delta.diff(recording.old_text, recording.new_text) == bytes
-}
-
 const clock_recordings: List<Recording> = [
   // A task is pushed on the day after its leader's.
   Recording {
@@ -180,13 +166,6 @@ const clock_recordings: List<Recording> = [
   },
 ]
 
-test "this build makes and applies the first patches for clock times" {
-  recording = clock_recordings[each(0..clock_recordings.size)]
-  bytes = codec.from_hex(recording.hex) else panic("a recording is in hex")
-  expect delta.apply(recording.old_text, bytes) == recording.new_text.bytes
-  expect delta.diff(recording.old_text, recording.new_text) == bytes
-}
-
 const seventh_recordings: List<Recording> = [
   // A knot moves as one.
   Recording {
@@ -208,8 +187,9 @@ const seventh_recordings: List<Recording> = [
   },
 ]
 
-test "this build makes and applies the seventh and eighth formats' first patches" {
-  recording = seventh_recordings[each(0..seventh_recordings.size)]
+test "this build makes and applies each later format's first patches" {
+  later = second_recordings + third_recordings + clock_recordings + seventh_recordings
+  recording = later[each(0..later.size)]
   bytes = codec.from_hex(recording.hex) else panic("a recording is in hex")
   expect delta.apply(recording.old_text, bytes) == recording.new_text.bytes
   expect delta.diff(recording.old_text, recording.new_text) == bytes
@@ -277,13 +257,10 @@ test "a thousand tangled revisions get the first build's patches, and are rebuil
   expect digest == 15325367058198218139
 }
 
-// Returns the patch from before the seventh format, which is still sent unless that one saves
-// corrections.
-fn earlier_patch(old_text: Str, new_text: Str) -> List<u8> {
-  (earlier, sent) = (delta.diff(old_text, new_text, :third), delta.diff(old_text, new_text))
+// The patch from before the seventh format is still sent, unless that format saves corrections.
+fn expect_earlier_or_cheaper(sent: [u8], earlier: [u8]) {
   counts = [earlier, sent].map(bytes => patch.decode(bytes).surprises.corrections.size)
   expect sent == earlier or (sent[0] == 0xcb and counts[1] < counts[0])
-  earlier
 }
 
 // Most tasks are milestones that start together, so the second format is often the better one.
@@ -298,7 +275,8 @@ test "a thousand revisions with many ties get the second format's first patches"
     }
 
     (old_text, new_text) = (text_of(rows), text_of(drawn_revision(edit rng, rows)))
-    bytes = earlier_patch(old_text, new_text)
+    bytes = delta.diff(old_text, new_text, :third)
+    expect_earlier_or_cheaper(delta.diff(old_text, new_text), bytes)
     expect delta.apply(old_text, bytes) == new_text.bytes
     digest = xxh.xxh64(bytes, digest)
     in_second_format += Int(bytes[0] == 0xc6)
@@ -326,7 +304,8 @@ test "a thousand tangled revisions with windows get the third format's first pat
     }
 
     (old_text, new_text) = (text_of(rows), text_of(drawn_revision(edit rng, rows)))
-    bytes = earlier_patch(old_text, new_text)
+    bytes = delta.diff(old_text, new_text, :third)
+    expect_earlier_or_cheaper(delta.diff(old_text, new_text), bytes)
     expect delta.apply(old_text, bytes) == new_text.bytes
     digest = xxh.xxh64(bytes, digest)
   }
@@ -349,8 +328,8 @@ test "a thousand revisions with knots get the seventh format's first patches" {
     moved = rows.map(row => Row { ..row, start: row.start + 3 })
     revised = if rng.chance(0.5) { moved } else { drawn_revision(edit rng, rows) }
     (old_text, new_text) = (text_of(rows), text_of(revised))
-    _ = earlier_patch(old_text, new_text)
     bytes = delta.diff(old_text, new_text)
+    expect_earlier_or_cheaper(bytes, delta.diff(old_text, new_text, :third))
     expect delta.apply(old_text, bytes) == new_text.bytes
     digest = xxh.xxh64(bytes, digest)
     in_seventh_format += Int(bytes[0] == 0xcb)

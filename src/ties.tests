@@ -1,9 +1,53 @@
 // What a delay costs where a crew member has tasks that start together.
 import random
+import ./costs { correction_count, corrections_in }
 import ./delta
-import ./patch
-import ./planner { Job, schedule }
+import ./planner { Job, random_jobs, schedule }
 import ./report
+
+test "tasks that take no time are pushed in the order of their links, and not of their lines" {
+  old_text = "eva 0 10 crew:ana\nlog 10 0 crew:ana after:seal\nseal 10 0 crew:ana\n"
+  new_text = "eva 7 10 crew:ana\nlog 17 0 crew:ana after:seal\nseal 17 0 crew:ana\n"
+  expect corrections_in(old_text, new_text) == 1
+}
+
+test "a delay is the only correction in a plan with milestones, old or new" (seed: u32) {
+  var rng = random.new(seed), jobs = random_jobs(edit rng, 30)
+  planner.make_milestones(edit rng, edit jobs)
+  for edit job in jobs {
+    if job.duration > 0 and rng.chance(0.2) { job.not_before = rng.below(300) }
+  }
+
+  var delayed = copy jobs
+  delayed[0].not_before += 1 + rng.below(200)
+  expect correction_count(jobs, delayed) == 1
+
+  // The revision adds some of the milestones, too.
+  expect correction_count(jobs.filter(job => job.duration > 0 or rng.chance(0.7)), delayed) == 1
+}
+
+test "a milestone that marks the start of its crew member's task is pushed with it" {
+  old_text = "air 0 10\neva 10 60 crew:ana after:air\ncall 10 0 crew:ana with:eva\n"
+  new_text = "air 7 10\neva 17 60 crew:ana after:air\ncall 17 0 crew:ana with:eva\n"
+  expect corrections_in(old_text, new_text) == 1
+}
+
+test "a delay is the only correction, however many milestones mark the tasks' starts" (seed: u32) {
+  var rng = random.new(seed)
+  jobs = random_jobs(edit rng, 20)
+  was = schedule(jobs)
+  marked = List.filled_by(rng.below(20), _ => rng.below(jobs.size))
+  markers = List.filled_by(marked.size, at => {
+    Job { id: jobs.size + at, duration: 0, joins: [(marked[at], 0)], crew: jobs[marked[at]].crew }
+  })
+
+  moved = rng.below(jobs.size)
+  delayed = planner.replan(:closes_gaps, jobs, was, moved, was[moved] + 1 + rng.below(200))
+  early = planner.text_at(jobs + markers, was + marked.map(job => was[job]))
+  late = planner.text_at(jobs + markers, delayed + marked.map(job => delayed[job]))
+  expect corrections_in(early, late) == 1
+  expect corrections_in(late, early) == 1
+}
 
 // Moves the first `count` lines' starts.
 fn shifted(lines: [Text], count: Int, amount: Int) -> Text {
@@ -16,10 +60,6 @@ fn shifted(lines: [Text], count: Int, amount: Int) -> Text {
   }
 
   text
-}
-
-fn corrections_in(old_text: Str, new_text: Str) -> Int {
-  patch.decode(delta.diff(old_text, new_text)).surprises.corrections.size
 }
 
 // Delays the first `count` lines or pulls them back, in either notation, with or without hours.
@@ -101,14 +141,14 @@ fn expect_one_correction(early: Str, late: Str) {
 }
 
 test "a delay is the only correction, however milestones are linked to a task's start" (seed: u32) {
-  var rng = random.new(seed), jobs = planner.random_jobs(edit rng, 20)
+  var rng = random.new(seed), jobs = random_jobs(edit rng, 20)
   if rng.chance(0.5) { planner.make_milestones(edit rng, edit jobs) }
   (early, late) = draw_delay(edit rng, jobs)
   expect_one_correction(early, late)
 }
 
 test "a delay is the only correction, where only the lines give milestones' order" (seed: u32) {
-  var rng = random.new(seed), jobs = planner.random_jobs(edit rng, 20)
+  var rng = random.new(seed), jobs = random_jobs(edit rng, 20)
   for edit job in jobs[1..] {
     if rng.chance(0.6) { job.duration = 0 }
 
@@ -121,10 +161,10 @@ test "a delay is the only correction, where only the lines give milestones' orde
   expect_one_correction(early, late)
 }
 
-// These have names and a crew of their own. Most of them tie, and their links go anywhere.
-fn bystanders(edit rng: random.Rng) -> Text {
+// Ten tasks with names and a crew of their own. Most of them tie, since they have only two starts
+// and two lengths, and their links go anywhere.
+fn bystanders(edit rng: random.Rng, shortest: Int) -> Text {
   var text = ""
-  shortest = rng.below(2)
   for id in 0..10 {
     text.add("b{id} {rng.below(2)} {shortest + 5 * rng.below(2)} crew:d{rng.below(2)}")
     for _ in 0..rng.below(3) {
@@ -139,8 +179,9 @@ fn bystanders(edit rng: random.Rng) -> Text {
 
 test "tasks that don't move add no correction to a delay elsewhere" (seed: u32) {
   var rng = random.new(seed)
-  (early, late) = draw_delay(edit rng, planner.random_jobs(edit rng, 10))
-  others = bystanders(edit rng)
+  (early, late) = draw_delay(edit rng, random_jobs(edit rng, 10))
+  shortest = rng.below(2)
+  others = bystanders(edit rng, shortest)
   expect_one_correction(early + others, late + others)
 
   // This needs more than the first format too, though it has no milestone.
@@ -162,6 +203,27 @@ test "a double booking that doesn't move adds nothing to a delay" {
   ]
 
   expect_only_the_first_is_corrected(lines, 3, 7)
+}
+
+test "a crew member's tied tasks keep their order in a plan with windows, if nothing changed it" {
+  tied = each(
+    "a 0 0 after:b crew:ana\nb 0 0 after:a crew:ana\n",
+    "a 0 5 crew:ana\nb 0 5 crew:ana\nmark 0 0 with:b\n",
+  )
+
+  text = "day 0 100 opens:ana\n{tied}"
+  expect delta.diff(text, text).size == 11
+  expect corrections_in(text, text + "other 0 1\n") == 0
+  expect corrections_in(text + "other 0 1\n", text + "other 7 1\n") == 1
+}
+
+test "in a plan with windows and many ties, tasks that nothing moved need no correction" (
+  seed: u32,
+) {
+  var rng = random.new(seed), text = "day 0 {rng.below(9)} opens:d0 every:{1 + rng.below(9)}\n"
+  text.add(bystanders(edit rng, shortest: 0))
+  expect delta.diff(text, text).size == 11
+  expect corrections_in(text + "other 0 1\n", text + "other 7 2\n") == 1
 }
 
 // A first task, and 200 groups that each have all three kinds of tie and start where it ends.
