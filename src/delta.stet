@@ -7,7 +7,7 @@ import ./plan { BadLine, Catalog, Task, Time }
 import ./roster { Draft, Edits }
 import ./timing { Surprises }
 
-// The last two mean that a plan has something that the newest format allowed can't carry.
+// The last two are for a plan that has more than the `newest` format can carry.
 pub type BadPlan = old_plan(BadLine) | new_plan(BadLine) | has_windows | has_clock_times
 
 pub table Refusal | message: Str {

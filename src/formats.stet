@@ -1,6 +1,6 @@
 // What each format of patch does. Builds have to agree on every detail of a format, down to its
-// predictions, so a change to either table needs a new row in the first. The sender's choice among
-// them is in sender.stet.
+// predictions, so never change a row here, and add a new one instead. The sender's choice among
+// the formats is in sender.stet.
 import ./plan { Catalog }
 
 // A patch begins with its format's byte. The rows are in the order in which builds learned them.
@@ -18,7 +18,7 @@ pub table Format | byte: u8 | predictor: Predictor | carries_windows: Bool
 
 pub const latest: Format = :eighth
 
-// How both ends turn a plan's links into the graph that they walk.
+// How both ends turn a plan's links into the graph that they walk, earliest first.
 // - `tie_order` is the order of a crew member's tasks that have the same start and duration in the
 //   old plan.
 // - If it `passes_markers`, a task doesn't wait for a milestone that marks its own start.
@@ -34,7 +34,7 @@ pub table Predictor | tie_order: TieOrder | passes_markers: Bool | unties_knots:
 
 pub type TieOrder =
   | lines_only   // They keep the order of their lines.
-  | links_first  // A task goes ahead as soon as one that's listed above it is linked to follow it.
+  | links_first  // One moves up above any task that starts with it and is linked to follow it.
   | lines_first  // They keep the order of their lines, unless that makes a circle with the links.
 
 pub fn Format.of_byte(byte: u8) -> Format? { Format.all.first_where(format => format.byte == byte) }

@@ -67,6 +67,7 @@ fn may_improve_on(
   }
 }
 
+// Other plans have little to gain from `for_ties`.
 fn may_have_ties(catalog: Catalog, before: [Task], draft: Draft) -> Bool {
   before.any(task => task.duration == 0)
     or draft.tasks.any(task => task.duration == 0)
@@ -87,7 +88,8 @@ fn find_in(
 ) -> Attempt {
   require actual.size == draft.tasks.size
 
-  // Where knots are untied, a new link against a tie's old order only makes one of those.
+  // The other predictors go by the lines. `basic` takes no notice of a link against a tie's old
+  // order, and in `for_ties` that only makes a knot.
   if format.predictor.tie_order != :links_first {
     return attempt(format, :keep_order, catalog, before, draft, actual)
   }

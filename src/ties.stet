@@ -1,4 +1,4 @@
-// Deals with tasks that start together, in the seventh format.
+// Deals with tasks that start together, for the predictor `for_ties` of formats.stet.
 //
 // Links that leave no time between starts can make a circle without breaking any of them, as when a
 // milestone follows a task's start marker, and comes before that task in their crew member's order.

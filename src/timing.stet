@@ -123,6 +123,7 @@ fn Baseline.new(predictor: Predictor, catalog: Catalog, before: [Task], draft: D
   Baseline { predictor, pasts, starts, ranks, queues, hours, overlaps, graph: none }
 }
 
+// Whether the new plan has the old one's tasks, word for word.
 fn Baseline.is_unedited(self) -> Bool { @graph is not none }
 
 // The order that all the queues are in: the kept tasks by their old starts, and then the added
