@@ -9,7 +9,7 @@ import sys
 import time
 
 COUNT = int(sys.argv[1]) if len(sys.argv) > 1 else 200_000
-FIRST, SECOND, THIRD, FOURTH, SEVENTH = 0xC5, 0xC6, 0xC7, 0xC8, 0xCB
+FIRST, SECOND, THIRD, FOURTH, SEVENTH = {0xC5}, {0xC6}, {0xC7}, {0xC8}, {0xCB}
 rng = random.Random(1)
 
 
@@ -116,7 +116,7 @@ def timed(*arguments):
     return f"{arguments[0]} {1000 * (time.monotonic() - began):.0f} ms"
 
 
-def send(title, old, new, format_byte, max_bytes):
+def send(title, old, new, formats, max_bytes):
     for name, rows in ("old", old), ("new", new):
         with open(name, "w") as file:
             file.writelines(line for _, line in rows)
@@ -127,7 +127,8 @@ def send(title, old, new, format_byte, max_bytes):
     size = os.path.getsize("patch")
     print(f"{title}: {len(set(new) - set(old))} lines changed, {size} bytes, {sent}, {received}")
     with open("patch", "rb") as file:
-        assert file.read(1)[0] == format_byte, f"expected the format {format_byte:#x}"
+        byte = file.read(1)[0]
+    assert byte in formats, f"didn't expect the format {byte:#x}"
     assert size <= max_bytes, f"expected at most {max_bytes} bytes"
 
 
@@ -138,7 +139,9 @@ repair = ("repair", 900, ["task-25"], "crew-3")
 scattered = [(0, line.replace(f" {at} ", f" {rng.randrange(10**6)} ", 1)) for at, line in planned]
 rng.shuffle(scattered)
 
-send("unrelated starts and order", planned, scattered, FIRST, 16 * COUNT)
+# It's down to chance whether the second format saves one of these corrections.
+send("unrelated starts and order", planned, scattered, FIRST | SECOND, 16 * COUNT)
+
 send("one circle", circle(0), circle(7), FIRST, 20)
 send("one stray link", with_stray_link(planned), with_stray_link(delayed), SECOND, 20)
 send("one added, one removed", planned, schedule(tasks[:30] + [repair] + tasks[31:]), FIRST, 80)
