@@ -1,12 +1,29 @@
 # Send Only the Cause
 
-`cause` makes a tiny patch from an old timeline and a revised one. It sends the few edits that
-started the change, and the receiver recomputes all that they pushed or pulled along. The result is
-the new plan, byte for byte.
+When planners delay one task in a timeline, hundreds of others may move with it. `cause` sends that
+revision to a station as a tiny patch. The patch holds only the few edits that started the change.
+The station, which has the old plan, works out all that they pushed or pulled along, and ends up
+with the new plan, byte for byte.
+
+## An example
+This is examples/planned.txt. Each line has a task's name, its start, its duration and its links.
+
+    # Spacewalk day, in minutes after midnight
+    wake        360  30 crew:ana crew:bo
+    breakfast   390  30 crew:ana crew:bo
+    suit-check  420  45 crew:ana
+    prebreathe  465  60 crew:ana crew:bo after:suit-check
+    spacewalk   535 240 crew:ana crew:bo after:prebreathe+10
+    drive-arm   565 120 crew:cy with:spacewalk+30
+    repress     775  20 crew:ana crew:bo after:spacewalk
+    debrief     810  30 crew:ana crew:cy after:repress
+    dinner      960  45 crew:ana crew:bo crew:cy
+
+In examples/revised.txt, `suit-check` is 40 minutes late, which pushes the next five tasks. From the
+top of this project, build the program, make a patch and see what it holds:
 
     stet build -o tmp/cause
     tmp/cause diff examples/planned.txt examples/revised.txt -o tmp/patch
-    tmp/cause apply examples/planned.txt tmp/patch | cmp - examples/revised.txt
     tmp/cause explain examples/planned.txt tmp/patch
 
 The last command prints:
@@ -14,27 +31,11 @@ The last command prints:
     corrected suit-check to 460, predicted 420
     6 tasks moved, 1 correction, 13 bytes
 
-`diff` and `apply` print their result, or with `-o` save it whole or not at all. `apply` may save
-over the old plan, and refuses the patch if that plan changes meanwhile. The second file can be `-`,
-for standard input. The exit code is 1 for a mistake in a plan or a refused patch, 2 for a wrong
-command or an unreadable file, and 3 if the output couldn't be written.
+A *correction* is a start that the links didn't predict, and so has to be sent. The station rebuilds
+the new plan from its old one and those 13 bytes. Here `cmp` prints nothing, since the two match:
 
-If the old plan comes from a pipe or an open descriptor, such as `/dev/stdin`, and `-o` names an
-existing ordinary file, `apply` only saves if that file holds exactly the old plan, or already the
-new one. Otherwise it refuses the patch, exits with 1 and leaves the file alone. Applying from a
-named copy has no such guard: `apply copy patch -o plan` replaces whatever `plan` holds.
-
-If the new plan is `-` or any pipe, and has no bytes, `diff` says that it's empty, writes nothing
-and exits with 2, since the export has probably failed. A named empty file is still a plan. An
-export that stops halfway may pass unnoticed, and its patch then removes the tasks that it left out.
-
-There are eight formats of patch, and a build refuses any that's later than its own. The second does
-better with circular links and with milestones, which are tasks that take no time, and `diff` only
-uses it when it saves corrections. The third is for when either plan has a word about windows.
-The next three are the first three again, for when either plan has a clock time. The seventh, and
-the eighth for clock times, do better with a crew member's tasks that start together, and are only
-used when they save corrections too. For a station that only has the first, pass `--first-format`,
-which exits with 1 for windows or clock times.
+    tmp/cause apply examples/planned.txt tmp/patch -o tmp/received.txt
+    cmp tmp/received.txt examples/revised.txt
 
 ## Plans
 A plan has a task on each line, in any order: a name, a start, a duration and any links.
@@ -49,7 +50,7 @@ A plan has a task on each line, in any order: a name, a start, a duration and an
 
 Times are whole numbers in any one unit, with up to 18 digits and no leading zeros. Only a start can
 be negative. A name has no spaces, `#`, `+` or commas, and no two tasks have the same one. Links may
-be broken or circular, or name a task that isn't there.
+be broken or circular, or name a task that isn't there. A task that takes no time is a *milestone*.
 
 ### Clock times
 Any start may be `DAY/HH:MM`, which means DAY × 1440 + HH × 60 + MM, so this one is 65335:
@@ -80,12 +81,76 @@ A task *fits* if, for each of its windows, it lies wholly within one occurrence 
 included. Openings never merge, and a window with none is ignored. A task that doesn't fit is no
 mistake.
 
+## Commands
+| Command | What it does |
+|-|-|
+| `cause diff OLD NEW` | It makes the patch that turns OLD into NEW. |
+| `cause apply OLD PATCH` | It rebuilds the new plan. |
+| `cause explain OLD PATCH` | It lists the patch's edits and corrections. |
+
+The second file can be `-`, for standard input. The exit code is 1 for a mistake in a plan or a
+refused patch, 2 for a wrong command or an unreadable file, and 3 if the output couldn't be written.
+
+If the new plan is `-` or any pipe, and has no bytes, the export has probably failed. `diff` then
+says that it's empty, writes nothing and exits with 2. A named empty file is still a plan.
+
+### Saving
+`diff` and `apply` print their result, or with `-o` save it whole or not at all. So that a late
+patch can't replace a newer plan, `apply` goes by what `-o` names:
+- If it names the old plan, `apply` only saves if that plan hasn't changed meanwhile.
+- If it names an existing ordinary file, and the old plan comes from a pipe or an open descriptor
+  such as `/dev/stdin`, `apply` only saves if that file holds exactly the old plan, or already the
+  new one.
+- Otherwise there's no such guard, so `apply copy patch -o plan` replaces whatever `plan` holds.
+
+When `apply` doesn't save for one of those reasons, it refuses the patch, exits with 1 and leaves
+the file alone.
+
+### Stations with older builds
+There are eight formats of patch. A build refuses any that's later than its own, and keeps its plan,
+so upgrade the stations first. `diff` uses the earliest format that can carry the two plans, unless
+a later one saves corrections. For a station that only has the first, pass `--first-format`, which
+exits with 1 if either plan has a word about windows or a clock time. NOTES.md lists the formats.
+
+## Limits
+These cost corrections or bytes, but the station still gets exactly the new plan:
+- Two tasks that start `with:` each other, or a short job that starts `with:` its crew member's
+  longer task, can cost a correction each time. So can a milestone in the middle of a task.
+- A milestone that marks a task's start is its *start marker*. Another milestone can cost a
+  correction if it's listed after such a marker and doesn't follow it.
+- Any other circle of links can cost a correction too. One stray link can put most of a plan in a
+  circle, and a crew member's order counts as links.
+- Two edits to one comment send all that lies between them.
+- A change to many lines, such as CRLF endings or a crew member's name, is sent for each line.
+- Tasks are matched by name, so a renamed task is sent as one removed and one added.
+- Comment lines and blank lines belong to the task above them, and are sent again if they end up
+  under another, as a day's heading may.
+- If the columns are lined up, each start that gains or loses a digit costs about 3 bytes.
+- A day such as `100` doesn't show whether days are padded. So each task that's pulled from
+  `100/08:00` to `99/08:00`, or from `10/08:00` to `09/08:00`, costs about 4 bytes. Writing every
+  day with three digits avoids that.
+
+These need care:
+- A patch only fits the very bytes that it was made from, so the station mustn't reformat its plan.
+- A patch carries a 32-bit check of each plan, so a damaged one has about 1 chance in 4 billion of
+  passing. The checks don't stop forgery, since anyone who has the old plan can make a patch.
+- An export that stops halfway may pass unnoticed, and its patch then removes the tasks that it left
+  out.
+- Another program's change to a plan, in the instant before `apply` saves over it, can be lost.
+- Plans have no size limit, and one delay in a million tasks takes about 600 MB of memory. An added
+  task can copy the one before it, so a valid patch of 180 KB can stand for a plan of 600 MB. The
+  station needs twice that much memory to check it, even if it then refuses it. If it runs out, it
+  keeps its old plan.
+- A window should have only a few recurring openings, since each search looks at all of them. With
+  10,000, `diff` takes from 3 to 15 s for every 100,000 tasks that have to wait once. One-off
+  openings are indexed, so there can be many of those.
+
 ## How it works
 1. Tasks are removed, edited and added, and any change to the order of a crew member's tasks is
    made.
 2. One walk in dependency order predicts each start. A task is pushed once its slack is used up, and
    pulled if it had none. A link that was already broken keeps its overlap. If the planners never
-   pull, or keep their slack, the sender notices and says so in a few bits.
+   pull, or keep their slack, the sender notices that *habit* and says so in a few bits.
 3. A task with windows waits for the first start that fits them, by their openings' new starts. That
    wait isn't slack, so a task can be pulled back to the evening before. A task doesn't wait if it
    didn't fit in the old plan, or if 100 jumps from one window's next start to another's find no
@@ -93,8 +158,10 @@ mistake.
 4. A task that lands anywhere else gets a correction, and its followers go by the corrected start.
 5. If the plan is listed by start, the receiver sorts the lines itself.
 
-A patch carries a 32-bit check of each plan. These catch damage and mix-ups, but not forgery. The
-format is at the top of src/patch.stet.
+The layout of a patch is at the top of src/patch.stet. src/formats.stet says what each format does,
+and src/sender.stet chooses among them.
+
+These sizes and times come from test/large.py. All but the first row are for a million tasks.
 
 | Revision | Lines changed | Patch | `diff` | `apply` |
 |-|-:|-:|-:|-:|
@@ -105,15 +172,15 @@ format is at the top of src/patch.stet.
 | One delay in a circle of all the tasks | 1,000,000 | 15 bytes | 1.7 s | 0.4 s |
 | One delay, with a stray link to a late task | 999,961 | 16 bytes | 3.0 s | 1.1 s |
 | One delay, among tied milestones | 999,997 | 12 bytes | 2.1 s | 0.5 s |
+| One pull, among tied milestones | 999,997 | 12 bytes | 2.3 s | 0.6 s |
 | One delay, with nights and 10,000 passes | 1,000,000 | 14 bytes | 1.8 s | 0.6 s |
 | One delay, and every task makes 100 jumps | 1,000,001 | 11 bytes | 13 s | 6.0 s |
 | Every start and line shuffled | 1,000,000 | 10 MB | 8.8 s | 2.2 s |
 
-These come from test/large.py. One delay in a million tasks takes about 600 MB of memory. One-off
-openings are indexed, but each search looks at all of a window's recurring ones.
-
 ## What's proved, and what isn't
-**Proved**
+`stet prove --thorough` checks the proofs, and `stet test --thorough --scripts` runs the tests.
+
+### Proved
 - Making a patch and applying one always come to an end, for any input, circular links and odd
   windows included.
 - Reading a plan loses nothing: its opening comments and its tasks, written with their own starts,
@@ -136,60 +203,59 @@ openings are indexed, but each search looks at all of a window's recurring ones.
   task is predicted to move no further, and never the other way.
 - A task is predicted inside its windows, unless it was outside them in the old plan or the search
   finds no fit. The search never passes over a start that fits. It only gives up if a window has no
-  start left, after 100 jumps, or far past the last time that a plan can hold (see NOTES.md).
+  start left, after 100 jumps, or far past the last time that a plan can hold.
 - A task that still fits where it was is predicted to stay, if the first fit that its links allow
   hasn't moved.
 - No bytes can crash the decoding of a patch.
 - `apply` only writes a plan if both it and the old one match the patch's checks, and `diff` only
   writes a patch that it has tried.
 
-**Where the proofs stop**
+### Where the proofs stop
 - The rules on the walk and its predictions take as given which tasks each one follows, and its
   windows, overlaps and old slack. Working those out from the plans is only tested. That includes
   the order of a crew member's tasks, and which tasks were outside their windows.
-- Circles are more common than they look, and what a revision costs in one is only tested. One stray
-  link can put most of a plan in a circle. A crew member's order counts as links too, so two
-  milestones at the start of a task can make a circle where the written links have none. In the
+- What a revision costs in a circle is only tested. Circles are more common than they look, since
+  two milestones at the start of a task can make one where the written links have none. In the
   seventh and eighth formats, such a circle's longest task is given all the links into it, and the
   others only follow that one. The proofs take those links as given too.
 - The proofs count corrections, and not bytes. Packing a patch into bits, and its size, are only
   tested.
-- Apart from the rule on decoding, none rules out a crash, and none limits memory.
+- Apart from the rule on decoding, no proof rules out a crash, and none limits memory.
 
-**Checked on every run**
+### Checked on every run
 - `diff` applies its own patch, and panics unless the result is exactly the new plan. So the whole
   round trip, from text to bits and back, isn't proved. This is the check that both ends have the
   same tasks after the edits, and that the sender took the right starts and order from the new plan.
 - No opening has a link. The proofs about the walk rely on that.
 
-**Only tested**
+### Only tested
 - Any pair of valid plans gets a patch, including ones with broken, circular and dangling links, odd
   windows, or odd names and spacing. An unchanged plan costs no correction.
-- This build applies each format's first patches, and makes the same ones, for some recorded
-  revisions and, in the first three formats and the seventh, a thousand drawn ones
-  (src/builds.tests). Those keep their earlier patch unless the seventh format saves corrections.
-- Against separate, plain planners: moving one task costs one correction, with broken links and any
-  of the three habits, and at most one more for each simple circle that it disturbs. With planners
-  who push and pull and break no link, what's moved by added, removed, resized, relinked or
-  reordered tasks costs none. Without circles, both hold with nights and passes too. So does the
-  first with windows that run out or never agree, and when the task that moves is an opening.
+- This build applies the first patches that were recorded in each format, and makes the same ones.
+  So it does for a thousand drawn revisions in each of the first three formats and the seventh
+  (src/builds.tests). A revision keeps its earlier patch unless the seventh format saves
+  corrections.
+- The predictions are compared with those of separate, plain planners. Moving one task costs one
+  correction, with broken links and any of the three habits, and at most one more for each simple
+  circle that it disturbs. With planners who push and pull and break no link, what's moved by added,
+  removed, resized, relinked or reordered tasks costs none. Without circles, both hold with nights
+  and passes too. The first also holds with windows that run out or never agree, and when the task
+  that moves is an opening.
 - With stray links, moving one task costs at most one more correction for each task that starts
   before its leader. Milestones add none to a delay or a pull, if they mark a task's start, follow
-  such a marker, or have their order from their links or their lines. One that's listed after a
-  start marker which it doesn't follow can cost a correction. Tasks that tie elsewhere in the plan
-  and don't move add none.
+  such a marker, or have their order from their links or their lines, apart from the cases under
+  Limits. Tasks that tie elsewhere in the plan and don't move add none.
 - One delay costs one correction in clock times too, across midnight and among plain numbers. With
   three-digit days, a revision that only moves tasks takes as many bytes as in plain numbers, even
   if comments end up under other tasks.
-- What `explain` prints.
+- `explain` lists a patch's edits and corrections, and counts the tasks that moved.
 - Damaged patches and wrong plans never give a wrong result or a crash. That includes drawn patches
   that decode and carry the old plan's check.
 - A patch that copies a long task again and again is refused at the first copy that isn't a task or
   repeats another copy's name. If each has a name of its own, the patch takes as much memory as a
-  valid one for a plan of that size (see NOTES.md).
+  valid one for a plan of that size.
 - A crash or a power cut while saving leaves the old plan or the new one.
-- Two runs that save over one plan end as if they had taken turns. Another program's change in the
-  instant before a save can still be lost.
+- Two runs that save over one plan end as if they had taken turns.
 - A late patch is refused, whether the old plan is named as the file to save, or comes from a pipe
   or a descriptor. So is an empty new plan from a pipe.
-- The sizes of patches, on plans of 200,000 tasks.
+- Patches stay small on plans of 200,000 tasks, where one delay takes at most 20 bytes.
