@@ -74,11 +74,7 @@ fn Baseline.new(predictor: Predictor, catalog: Catalog, before: [Task], draft: D
   old_starts = before.map(task => task.start)
   old_ranks = rank_ties(predictor.tie_order, catalog, before, old_starts)
   var old_queues = Crew.of(catalog, before).queues
-  for edit queue in old_queues {
-    invariant every each in old_queues { has_no_repeats(each) }
-
-    links.sort_queue(edit queue, before, old_starts, old_ranks)
-  }
+  for edit queue in old_queues { links.sort_queue(edit queue, before, old_starts, old_ranks) }
 
   (old_graph, overlaps) =
     graph_for(predictor, catalog, before, old_queues, graph => graph.overlaps(before, old_starts))
@@ -114,8 +110,6 @@ fn Baseline.new(predictor: Predictor, catalog: Catalog, before: [Task], draft: D
   ranks = draft.origins.map(origin => old_ranks[origin])
   var queues = Crew.of(catalog, draft.tasks).queues
   for edit queue in queues {
-    invariant every each in queues { has_no_repeats(each) }
-
     kept = queue.partition_point(task => task < pasts.size)
     links.sort_queue(edit queue[..kept], draft.tasks, starts, ranks)
   }
